@@ -1,0 +1,43 @@
+// With so few answers, generated responses often have the same ones.
+type Choice = yes | says_skipped | skips
+
+table answer_for(choice: Choice) -> Answer {
+  :yes          => :given("yes")
+  :says_skipped => :given("skipped")
+  :skips        => :skipped
+}
+
+test "each cell counts the responses that have its answers" (rows: List<[Choice; 3]>) {
+  responses = rows.map(row => row.map(choice => answer_for(choice)))
+  var tally = Tally(["a", "b", "c"])
+  for response in responses { tally.add(response) }
+  if responses.is_empty() {
+    expect Crosstab.of(tally) fails :no_responses
+    return
+  }
+
+  crosstab = Crosstab.of(tally)
+  expect crosstab.counts.sum() == responses.size
+  for cell, count in crosstab.counts {
+    answers = List.filled_by(3, question => copy crosstab.answer(cell, question))
+    expect count == responses.count(response => response == answers)
+  }
+}
+
+test "a skip is the last category, and only of a question that someone skipped" {
+  var tally = Tally(["income", "form"])
+  tally.add([:skipped, :given("paper")])
+  tally.add([:given("skipped"), :given("online")])
+  tally.add([:skipped, :given("paper")])
+  crosstab = Crosstab.of(tally)
+  expect crosstab.questions[0].answers == [:given("skipped"), :skipped]
+  expect crosstab.questions[1].answers == [:given("online"), :given("paper")]
+  expect crosstab.counts == [1, 0, 0, 2]
+}
+
+test "combinations that no list could hold are refused" {
+  var tally = Tally(List.filled_by(64, at => "q{at}"))
+  tally.add(List.filled(64, Answer.skipped))
+  tally.add(List.filled(64, Answer.given("yes")))
+  expect Crosstab.of(tally) fails :too_many_combinations
+}
