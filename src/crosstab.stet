@@ -44,7 +44,7 @@ pub type Crosstab {
 
 pub type CrosstabError = no_responses | too_many_combinations
 
-CrosstabError is Shown {
+pub CrosstabError is Shown {
   fn text(self) -> LogLine {
     match self {
       :no_responses => "there are no responses"

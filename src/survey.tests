@@ -1,0 +1,44 @@
+const both: List<Column> = [Column { name: "a" }, Column { name: "b" }]
+
+fn rows_of(tally: Tally) -> List<Text> {
+  tally.counts.map((response, count) => {
+    answers = response.map(answer => if answer is :given(text) { text } else { "-" })
+    "{answers.join(" ")}: {count}"
+  })
+}
+
+test "a response that skips everything still counts, and a blank line doesn't" {
+  separator = each(",", ";", "\t")
+  text = "\u{feff}a,b\r\nx,y\r\n,\r\n\r\n ,\"\"\r\nx,".replace(",", separator)
+  expect rows_of(read(text, both, [])) == ["x y: 1", "- -: 2", "x -: 1"]
+}
+
+test "only the codes that are named count as skips" {
+  text = "a,b\nNA,99\n99,None\n"
+  expect rows_of(read(text, both, [])) == ["NA 99: 1", "99 None: 1"]
+  expect rows_of(read(text, both, ["NA", " 99"])) == ["- -: 1", "- None: 1"]
+}
+
+test "a question can be reduced to whether it was answered" {
+  columns: List<Column> = [Column { name: "b", only_whether: true }, Column { name: "a" }]
+  text = "a,b\nx,1\nx,2\nx,\nx,NA\n"
+  expect rows_of(read(text, columns, ["NA"])) == ["answered x: 2", "- x: 2"]
+}
+
+test "spaces and the encoding of an accent don't split a category" {
+  text = " a , b\ncaf\u{e9},\"1,\n2\"\n cafe\u{301}\u{a0},\"1,\n2\"\n"
+  expect rows_of(read(text, both, [])) == ["caf\u{e9} 1,\n2: 2"]
+}
+
+test "a name may be repeated only among the columns that aren't counted" {
+  expect read("a,other,b,other\n1,2,3,4\n", both, []).responses == 1
+  expect read("a,b,a\n1,2,3\n", both, []) fails SurveyError.repeated_column("a")
+}
+
+test "damaged input is refused, and no row is left out" {
+  expect read("", both, []) fails SurveyError.no_header
+  expect read("a,c\n", both, []) fails SurveyError.unknown_column("b", ["a", "c"])
+  expect read("a,b\n1,2\n3\n", both, []) fails SurveyError.wrong_cell_count(3, 1, 2)
+  expect read("a,b\n1,2\n3,4,5\n", both, []) fails SurveyError.wrong_cell_count(3, 3, 2)
+  expect read("a,b\n1,\"2\n", both, []) fails csv.ParseError { kind: :unclosed_quote, .. }
+}
