@@ -2,6 +2,7 @@
 import cli
 import io
 import ./crosstab { Crosstab }
+import ./fit
 import ./listing
 import ./options { Options, UsageError }
 import ./survey
@@ -14,13 +15,15 @@ NotUtf8 is Shown {
 
 fn run(options: Options) {
   columns = options.columns()
+  accepted = options.relationships(columns)
   if options.file is some(file) and options.out is some(out) {
     if io.is_same_file(file.path(), out.path()) { fail UsageError.overwrites_input }
   }
 
   text = io.reader_or_stdin(options.file?.path()).read_all().into_text() else fail NotUtf8 {}
   crosstab = Crosstab.of(survey.read(text, columns, options.skip_codes))
-  output = listing.as_csv(crosstab)
+  expected = fit.expected_counts(crosstab.grid, crosstab.counts, accepted)
+  output = listing.as_csv(crosstab, expected)
   io.save_or_print(options.out?.path(), add => add(output))
 }
 

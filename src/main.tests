@@ -13,12 +13,27 @@ fn refusal(exit_code: u8, message: Str) -> CommandResult {
 
 test "the counts are printed or saved, from a file or standard input" with scenarios {
   options = "-w income -q form --skip-code NA"
-  counts = "income,form,count\nanswered,online,2\nanswered,paper,0\n,online,0\n,paper,2\n"
+  counts = """
+    income,form,count,expected
+    answered,online,2,1.000
+    answered,paper,0,1.000
+    ,online,0,1.000
+    ,paper,2,1.000
+
+    """
   with_tool(() => {
     expect run_command("in.csv {options}") == CommandResult { stdout: counts }
     expect run_command(options, input: responses) == CommandResult { stdout: counts }
     expect run_command("in.csv {options} -o out") == CommandResult {}
     expect read_file("out") == counts
+  })
+}
+
+test "a relationship that's accepted is expected" with scenarios {
+  with_tool(() => {
+    result = run_command(`-q a,b -q c --accept 'c,"a,b"'`, input: "\"a,b\",c\n1,x\n2,y\n")
+    expect result.stdout.lines()[1..]
+      == ["1,x,1,1.000", "1,y,0,0.000", "2,x,0,0.000", "2,y,1,1.000"]
   })
 }
 
@@ -28,6 +43,10 @@ test "a mistake in the command exits with 2" with scenarios {
       == refusal(2, "name at least two columns, with --question or --whether")
     expect run_command("in.csv -q form -w form")
       == refusal(2, `"form" is named as a question twice`)
+    expect run_command("in.csv -q form -q income -a form,age")
+      == refusal(2, "--accept names age, which isn't one of the questions")
+    expect run_command("in.csv -q form -q income --accept=")
+      == refusal(2, `--accept needs columns with commas between them, not ""`)
     expect run_command("x -q form -q income") == refusal(2, "\"x\": no such file or folder")
     expect run_command("in.csv -q form -q income -o ./in.csv")
       == refusal(2, "--out is the input file")

@@ -1,18 +1,24 @@
 // The command line.
 import cli
+import csv
+import ./fit { Relationship }
 import ./survey { Column, normalized }
 
 // Draws a mosaic plot of survey responses, and shades the combinations of answers that occur more
 // or less often than expected.
 pub data Options {
-  file: cli.File?,  // CSV with a header and a row for each response, or else standard input
   questions: List<Split>,
+  file: cli.File?,         // CSV with a header and a row for each response, or else standard input
+  accepted: List<Text>,    // questions that are known to depend on each other
   skip_codes: List<Text>,  // an answer, such as NA, that counts as skipped, as a blank one does
   out: cli.File?,          // save to this file, and don't print
 }
 
 pub Options is cli.Cli {
-  file as "FILE", skip_codes as "--skip-code TEXT", out as "-o --out FILE"
+  file as "FILE",
+  accepted as "-a --accept COLUMN,COLUMN...",
+  skip_codes as "--skip-code TEXT",
+  out as "-o --out FILE"
 }
 
 pub type Split =
@@ -23,13 +29,20 @@ pub Split is cli.Cli {
   question as "-q --question COLUMN", whether as "-w --whether COLUMN"
 }
 
-pub type UsageError = too_few_questions | asked_twice(Text) | overwrites_input
+pub type UsageError =
+  | too_few_questions
+  | asked_twice(Text)
+  | bad_relationship(Text)
+  | not_a_question(Text)
+  | overwrites_input
 
 pub UsageError is Shown {
   fn text(self) -> LogLine {
     match self {
       :too_few_questions => "name at least two columns, with --question or --whether"
       :asked_twice(name) => "{name} is named as a question twice"
+      :bad_relationship(text) => "--accept needs columns with commas between them, not {text}"
+      :not_a_question(name) => "--accept names {name}, which isn't one of the questions"
       :overwrites_input => "--out is the input file"
     }
   }
@@ -49,4 +62,20 @@ pub fn Options.columns(self) -> List<Column> {
   }
 
   columns
+}
+
+// Each --accept is a row of CSV, so that a name with a comma in it can be quoted.
+pub fn Options.relationships(self, columns: [Column]) -> List<Relationship> {
+  @accepted.map(text => {
+    rows = csv.rows(text, ',') catch _ { fail UsageError.bad_relationship(text) }
+    [names] = rows else fail UsageError.bad_relationship(text)
+    var questions = List<Int>()
+    for name in names.map(each => normalized(each)) {
+      question =
+        columns.find_where(column => column.name == name) else fail UsageError.not_a_question(name)
+      questions.push_unique(question)
+    }
+
+    questions
+  })
 }

@@ -1,0 +1,75 @@
+import ./grid { AnswerCount }
+
+const every_pair: List<Relationship> = [[0, 1], [0, 2], [1, 2]]
+
+type SmallCount = Size where it <= 40
+type PositiveCount = Size where 1 <= it <= 40
+
+fn fit(sizes: [AnswerCount], counts: [Size], accepted: [Relationship]) -> List<F64> {
+  expected_counts(Grid.of(sizes) else panic("it's small"), counts, accepted)
+}
+
+fn are_close(a: F64, b: F64) -> Bool { (a - b).abs() <= 1e-6 }
+
+// In a 2 by 3 by 2 table, adds up the cells that answer `questions` as `cell` does.
+fn total_like(cell: Int, questions: [Int], values: [F64]) -> F64 {
+  var total = 0.0
+  for other, value in values {
+    agrees = [other / 6 == cell / 6, other / 2 % 3 == cell / 2 % 3, other % 2 == cell % 2]
+    if questions.all(question => agrees[question]) { total += value }
+  }
+
+  total
+}
+
+test "models that have a formula agree with it" (drawn: [SmallCount; 12]) {
+  counts = drawn.map(count => Size(count))
+  observed = counts.map(count => F64(count))
+  independent = fit([2, 3, 2], counts, [])
+  one_pair = fit([2, 3, 2], counts, [[2, 0]])
+  chain = fit([2, 3, 2], counts, [[0, 1], [1, 2]])
+  everything = fit([2, 3, 2], counts, [[0, 1, 2], [1]])
+  for cell in 0..12 {
+    groups: List<List<Int>> = [[], [0], [1], [2], [0, 1], [0, 2], [1, 2]]
+    [n, a, b, c, ab, ac, bc] =
+      groups.map(questions => total_like(cell, questions, observed)) else panic("there are seven")
+    expect are_close(independent[cell], if n == 0.0 { 0.0 } else { a * b * c / (n * n) })
+    expect are_close(one_pair[cell], if n == 0.0 { 0.0 } else { ac * b / n })
+    expect are_close(chain[cell], if b == 0.0 { 0.0 } else { ab * bc / b })
+    expect are_close(everything[cell], observed[cell])
+  }
+}
+
+test "accepting every pair keeps each pair's totals, and adds nothing" (
+  drawn: [PositiveCount; 12],
+) {
+  counts = drawn.map(count => Size(count))
+  expected = fit([2, 3, 2], counts, every_pair)
+  for pair in every_pair {
+    for cell in 0..12 {
+      observed_total = total_like(cell, pair, counts.map(count => F64(count)))
+      expect are_close(total_like(cell, pair, expected), observed_total)
+    }
+  }
+
+  // The first and last questions have one odds ratio, whatever the answer to the middle one.
+  ratios = [0, 2, 4].map(at => {
+    expected[at] * expected[at + 7] / (expected[at + 1] * expected[at + 6])
+  })
+
+  expect ratios.all(ratio => are_close(ratio / ratios[0], 1.0))
+}
+
+test "Berkeley's admissions have the deviance that textbooks give" {
+  // By department, then sex, then admitted or rejected (Bickel, Hammel and O'Connell, 1975).
+  counts: List<Size> = [
+    512, 313, 89, 19, 353, 207, 17, 8, 120, 205, 202, 391,
+    138, 279, 131, 244, 53, 138, 94, 299, 22, 351, 24, 317,
+  ]
+  var deviance = 0.0
+  for cell, expected in fit([6, 2, 2], counts, every_pair) {
+    deviance += 2.0 * F64(counts[cell]) * (F64(counts[cell]) / expected).ln()
+  }
+
+  expect deviance.to_fixed(3) == "20.204"
+}
