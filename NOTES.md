@@ -19,3 +19,7 @@
 5. A tile with too small an expected count is never shaded as a surprise.
 6. The expected counts keep the relationships that we accept, and assume no others.
 7. No other splitting order brings the strongest surprise further forward.
+
+## Other rules
+- The fit matches each accepted total to a hundred-millionth of a response. If that takes over 1,000
+  rounds, as it can when combinations are empty, it settles for a thousandth.

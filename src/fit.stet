@@ -4,12 +4,12 @@ import ./grid { Grid }
 // The positions of some questions that may depend on each other in any way.
 pub type Relationship = List<Int>
 
-// The fit is done when each total is within this many responses of the observed one.
-const tolerance = 1e-7
-
-// Adding up floats loses about this share of a total, which matters once a total is in the
-// millions.
-const rounding_share = 1e-13
+// The fit is done when each total is within this many responses of the observed one. Most fits meet
+// the tight limit in a few rounds. But empty cells can force an expected count toward zero, and
+// then ten times the rounds give only one more digit.
+fn tolerance_after(rounds: Int) -> F64 {
+  if rounds < 1000 { 1e-8 } else { 1e-3 }
+}
 
 // Returns the expected count of each cell. These have the observed totals for each relationship and
 // for each single question, and are otherwise as even as they can be.
@@ -19,9 +19,10 @@ pub fn expected_counts(grid: Grid, counts: [Size], accepted: [Relationship]) -> 
   observed = counts.map(count => F64(count))
   margins = with_single_questions(accepted, grid.sizes.size)
     .map(relationship => Margin(grid, relationship, observed))
-  var expected = List.filled(grid.cell_count, 1.0)
-  while not margins.all(margin => margin.is_met_by(expected)) {
+  var expected = List.filled(grid.cell_count, 1.0), rounds = 0
+  while not margins.all(margin => margin.is_met_by(expected, tolerance_after(rounds))) {
     for margin in margins { margin.rescale(edit expected) }
+    rounds += 1
   }
 
   expected
@@ -56,10 +57,9 @@ fn group_totals(values: [F64], group_of_cell: [Int], group_count: Size) -> List<
   totals
 }
 
-fn Margin.is_met_by(self, expected: [F64]) -> Bool {
+fn Margin.is_met_by(self, expected: [F64], tolerance: F64) -> Bool {
   for group, total in group_totals(expected, @group_of_cell, @targets.size) {
-    target = @targets[group]
-    if not ((total - target).abs() <= tolerance + target * rounding_share) { return false }
+    if not ((total - @targets[group]).abs() <= tolerance) { return false }
   }
 
   true

@@ -73,3 +73,24 @@ test "Berkeley's admissions have the deviance that textbooks give" {
 
   expect deviance.to_fixed(3) == "20.204"
 }
+
+test "a fit ends even when it can only creep toward zero" {
+  // With opposite corners empty, only the observed table has these totals for every pair.
+  scale = each(1, 100)
+  counts = [0, 3, 5, 7, 2, 9, 4, 0].map(count => Size(count * scale))
+  for cell, expected in fit([2, 2, 2], counts, every_pair) {
+    expect (expected - F64(counts[cell])).abs() < 0.005
+  }
+}
+
+test "a sparse table keeps each pair's totals" (drawn: [SmallCount; 12], is_empty: [Bool; 12]) {
+  counts = List.filled_by(12, cell => Size(if is_empty[cell] { 0 } else { drawn[cell] }))
+  expected = fit([2, 3, 2], counts, every_pair)
+  for pair in every_pair {
+    for cell in 0..12 {
+      observed_total = total_like(cell, pair, counts.map(count => F64(count)))
+      expect (total_like(cell, pair, expected) - observed_total).abs() <= 0.001
+      expect expected[cell] > 0.0 or (expected[cell] == 0.0 and counts[cell] == 0)
+    }
+  }
+}
