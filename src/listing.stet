@@ -1,18 +1,24 @@
 // Writes the tiles' numbers as CSV.
 import csv
 import ./crosstab { Crosstab }
+import ./surprise { Tile }
 
-// Has a row for each combination. A skip is a blank cell, as it is in the input.
-pub fn as_csv(crosstab: Crosstab, expected: [F64]) -> Text {
+// Has a row for each combination. A skip is a blank cell, as it is in the input. Answers come
+// from strangers, so cells are guarded against being run as a spreadsheet's formulas.
+pub fn as_csv(crosstab: Crosstab, tiles: [Tile]) -> Text {
   var out = csv.Writer.for_people(',', line_ending: :lf)
-  out.write_row(crosstab.questions.map(question => question.name) + ["count", "expected"])
-  for cell, count in crosstab.counts {
+  out.write_row(
+    crosstab.questions.map(question => question.name) + ["count", "expected", "residual", "verdict"]
+  )
+  for cell, tile in tiles {
     for question in 0..crosstab.questions.size {
       out.write_cell(if crosstab.answer(cell, question) is :given(text) { text } else { "" })
     }
 
-    out.write_cell("{count}")
-    out.write_cell(expected[cell].to_fixed(3))
+    out.write_cell("{tile.count}")
+    out.write_cell(tile.expected.to_fixed(2))
+    out.write_cell(if tile.residual() is some(residual) { residual.to_fixed(2) } else { "" })
+    out.write_cell(tile.verdict.name)
     out.end_row()
   }
 

@@ -5,6 +5,7 @@ import ./crosstab { Crosstab }
 import ./fit
 import ./listing
 import ./options { Options, UsageError }
+import ./surprise
 import ./survey
 
 type NotUtf8 {}
@@ -23,7 +24,8 @@ fn run(options: Options) {
   text = io.reader_or_stdin(options.file?.path()).read_all().into_text() else fail NotUtf8 {}
   crosstab = Crosstab.of(survey.read(text, columns, options.skip_codes))
   expected = fit.expected_counts(crosstab.grid, crosstab.counts, accepted)
-  output = listing.as_csv(crosstab, expected)
+  tiles = surprise.judge(crosstab.counts, expected, options.min_expected)
+  output = listing.as_csv(crosstab, tiles)
   io.save_or_print(options.out?.path(), add => add(output))
 }
 

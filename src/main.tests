@@ -14,11 +14,11 @@ fn refusal(exit_code: u8, message: Str) -> CommandResult {
 test "the counts are printed or saved, from a file or standard input" with scenarios {
   options = "-w income -q form --skip-code NA"
   counts = """
-    income,form,count,expected
-    answered,online,2,1.000
-    answered,paper,0,1.000
-    ,online,0,1.000
-    ,paper,2,1.000
+    income,form,count,expected,residual,verdict
+    answered,online,2,1.00,,not_judged
+    answered,paper,0,1.00,,not_judged
+    ,online,0,1.00,,not_judged
+    ,paper,2,1.00,,not_judged
 
     """
   with_tool(() => {
@@ -29,11 +29,16 @@ test "the counts are printed or saved, from a file or standard input" with scena
   })
 }
 
-test "a relationship that's accepted is expected" with scenarios {
+test "a relationship is a surprise until it's accepted, or too rare to judge" with scenarios {
+  input = "\"a,b\",c\n" + "1,x\n2,y\n".repeat(10)
   with_tool(() => {
-    result = run_command(`-q a,b -q c --accept 'c,"a,b"'`, input: "\"a,b\",c\n1,x\n2,y\n")
-    expect result.stdout.lines()[1..]
-      == ["1,x,1,1.000", "1,y,0,0.000", "2,x,0,0.000", "2,y,1,1.000"]
+    expect run_command("-q a,b -q c", input: input).stdout.lines()[1..3]
+      == ["1,x,10,5.00,2.24,more", `1,y,0,5.00,"-2.24","fewer"`]
+    expect run_command(`-q a,b -q c --accept 'c,"a,b"'`, input: input).stdout.lines()[1..3]
+      == ["1,x,10,10.00,0.00,as_expected", "1,y,0,0.00,,not_judged"]
+    expect run_command("-q a,b -q c --min-expected 5.5", input: input).stdout.lines()[1..3]
+      == ["1,x,10,5.00,,not_judged", "1,y,0,5.00,,not_judged"]
+    expect run_command("-q a,b -q c --min-expected 0", input: input).exit_code == 2
   })
 }
 

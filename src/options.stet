@@ -2,22 +2,25 @@
 import cli
 import csv
 import ./fit { Relationship }
+import ./surprise { MinExpected }
 import ./survey { Column, normalized }
 
 // Draws a mosaic plot of survey responses, and shades the combinations of answers that occur more
 // or less often than expected.
 pub data Options {
   questions: List<Split>,
-  file: cli.File?,         // CSV with a header and a row for each response, or else standard input
-  accepted: List<Text>,    // questions that are known to depend on each other
+  file: cli.File?,  // CSV with a header and a row for each response, or else standard input
+  accepted: List<Text>,  // questions that are known to depend on each other
   skip_codes: List<Text>,  // an answer, such as NA, that counts as skipped, as a blank one does
-  out: cli.File?,          // save to this file, and don't print
+  min_expected: MinExpected = 5.0,  // never shade a tile whose expected count is below this
+  out: cli.File?,  // save to this file, and don't print
 }
 
 pub Options is cli.Cli {
   file as "FILE",
   accepted as "-a --accept COLUMN,COLUMN...",
   skip_codes as "--skip-code TEXT",
+  min_expected as "--min-expected COUNT",
   out as "-o --out FILE"
 }
 

@@ -1,0 +1,43 @@
+type SmallCount = Size where it <= 60
+
+test "the shades begin at two and four standard deviations" {
+  verdicts =
+    [60, 61, 80, 81, 119, 120, 139, 140].map(count => Tile(Size(count), 100.0, 5.0).verdict)
+  expect verdicts
+    == [:far_fewer, :fewer, :fewer, :as_expected, :as_expected, :more, :more, :far_more]
+}
+
+test "a small expected count is never a surprise, however far off the count is" {
+  tile = Tile(each(0, 1, 1_000_000), each(0.0, 1e-9, 1.0, 4.999, F64.nan()), 5.0)
+  expect tile.verdict == :not_judged and tile.residual() is none
+}
+
+test "an expected count that's on the limit is judged, despite the fit's rounding" {
+  tiles = judge([0, 0, 0], [5.0, 4.999999999999, 4.9999], 5.0)
+  expect tiles.map(tile => tile.verdict) == [:fewer, :fewer, :not_judged]
+}
+
+test "a surprise is on the side that its shade says, and not close" (
+  count: SmallCount,
+  expected: SmallCount,
+) {
+  verdict = Tile(count, F64(expected), 1.0).verdict
+  if verdict is :more | :far_more { expect count >= expected + 2 }
+  if verdict is :fewer | :far_fewer { expect count <= expected - 2 }
+}
+
+test "the strongest surprise may be a shortfall, but not a tile that isn't judged" {
+  expect strongest(judge([50, 130, 60, 140], [1.0, 100.0, 100.0, 100.0], 5.0)) == 2
+  expect strongest(judge([50, 110], [1.0, 100.0], 5.0)) is none
+}
+
+test "no surprise is stronger than the strongest" (pairs: List<(SmallCount, SmallCount)>) {
+  tiles = pairs.map(((count, expected)) => Tile(count, F64(expected), 5.0))
+  cell = strongest(tiles) else return
+  (top_count, top_expected) = pairs[cell]
+  for (count, expected) in pairs {
+    // This compares the squares of the residuals, in whole numbers.
+    expect expected < 5
+      or (count - expected).pow(2) * top_expected <= (top_count - top_expected).pow(2) * expected
+  }
+}
