@@ -64,6 +64,8 @@ pub fn Crosstab.of(tally: Tally) -> Crosstab {
   positions = questions.map(question => positions_of(question.answers))
   var counts = List.filled(grid.cell_count, Size(0))
   for response, count in tally.counts {
+    invariant counts.sum() + _rest.entry_list().sum(entry => entry.value) == tally.responses
+
     cell = grid.cell(List.filled_by(response.size, at => positions[at][response[at]]))
     counts[cell] += count
   }
