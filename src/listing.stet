@@ -1,16 +1,16 @@
 // Writes the tiles' numbers as CSV.
 import csv
-import ./crosstab { Crosstab }
-import ./surprise { Tile }
+import ./analysis { Analysis }
 
 // Has a row for each combination. A skip is a blank cell, as it is in the input. Answers come
 // from strangers, so cells are guarded against being run as a spreadsheet's formulas.
-pub fn as_csv(crosstab: Crosstab, tiles: [Tile]) -> Text {
+pub fn as_csv(analysis: Analysis) -> Text {
+  crosstab = analysis.crosstab
   var out = csv.Writer.for_people(',', line_ending: :lf)
   out.write_row(
     crosstab.questions.map(question => question.name) + ["count", "expected", "residual", "verdict"]
   )
-  for cell, tile in tiles {
+  for cell, tile in analysis.tiles {
     for question in 0..crosstab.questions.size {
       out.write_cell(if crosstab.answer(cell, question) is :given(text) { text } else { "" })
     }

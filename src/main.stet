@@ -1,11 +1,11 @@
 // The mosaic command. This is the only module that reads or writes anything.
 import cli
 import io
+import ./analysis { Analysis }
 import ./crosstab { Crosstab }
-import ./fit
 import ./listing
 import ./options { Options, UsageError }
-import ./surprise
+import ./picture
 import ./survey
 
 type NotUtf8 {}
@@ -23,9 +23,14 @@ fn run(options: Options) {
 
   text = io.reader_or_stdin(options.file?.path()).read_all().into_text() else fail NotUtf8 {}
   crosstab = Crosstab.of(survey.read(text, columns, options.skip_codes))
-  expected = fit.expected_counts(crosstab.grid, crosstab.counts, accepted)
-  tiles = surprise.judge(crosstab.counts, expected, options.min_expected)
-  output = listing.as_csv(crosstab, tiles)
+  analysis = Analysis(crosstab, accepted, options.min_expected)
+  output = if options.table {
+    listing.as_csv(analysis)
+  } else {
+    order = if options.keep_order { analysis.given_order() } else { analysis.best_order() }
+    picture.as_svg(analysis, order)
+  }
+
   io.save_or_print(options.out?.path(), add => add(output))
 }
 

@@ -12,7 +12,7 @@ fn refusal(exit_code: u8, message: Str) -> CommandResult {
 }
 
 test "the counts are printed or saved, from a file or standard input" with scenarios {
-  options = "-w income -q form --skip-code NA"
+  options = "--table -w income -q form --skip-code NA"
   counts = """
     income,form,count,expected,residual,verdict
     answered,online,2,1.00,,not_judged
@@ -32,13 +32,22 @@ test "the counts are printed or saved, from a file or standard input" with scena
 test "a relationship is a surprise until it's accepted, or too rare to judge" with scenarios {
   input = "\"a,b\",c\n" + "1,x\n2,y\n".repeat(10)
   with_tool(() => {
-    expect run_command("-q a,b -q c", input: input).stdout.lines()[1..3]
+    expect run_command("--table -q a,b -q c", input: input).stdout.lines()[1..3]
       == ["1,x,10,5.00,2.24,more", `1,y,0,5.00,"-2.24","fewer"`]
-    expect run_command(`-q a,b -q c --accept 'c,"a,b"'`, input: input).stdout.lines()[1..3]
+    expect run_command(`--table -q a,b -q c --accept 'c,"a,b"'`, input: input).stdout.lines()[1..3]
       == ["1,x,10,10.00,0.00,as_expected", "1,y,0,0.00,,not_judged"]
-    expect run_command("-q a,b -q c --min-expected 5.5", input: input).stdout.lines()[1..3]
+    expect run_command("--table -q a,b -q c --min-expected 5.5", input: input).stdout.lines()[1..3]
       == ["1,x,10,5.00,,not_judged", "1,y,0,5.00,,not_judged"]
-    expect run_command("-q a,b -q c --min-expected 0", input: input).exit_code == 2
+    expect run_command("--table -q a,b -q c --min-expected 0", input: input).exit_code == 2
+  })
+}
+
+test "the picture is split for its strongest surprise, unless the order is kept" with scenarios {
+  input = "a,b,c\n" + "1,x,x\n1,y,y\n2,x,x\n2,y,y\n".repeat(20)
+  with_tool(() => {
+    expect run_command("-q a -q b -q c", input: input).stdout.contains("<title>b: x, c: x, a: 1\n")
+    expect run_command("-q a -q b -q c --keep-order", input: input).stdout
+      .contains("<title>a: 1, b: x, c: x\n")
   })
 }
 

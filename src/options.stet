@@ -13,6 +13,8 @@ pub data Options {
   accepted: List<Text>,  // questions that are known to depend on each other
   skip_codes: List<Text>,  // an answer, such as NA, that counts as skipped, as a blank one does
   min_expected: MinExpected = 5.0,  // never shade a tile whose expected count is below this
+  keep_order: Bool,  // split in the order that the questions are named
+  table: Bool,  // write the tiles' numbers as CSV, and not the picture
   out: cli.File?,  // save to this file, and don't print
 }
 

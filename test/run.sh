@@ -20,6 +20,8 @@ expect_text() {
 
 printf 'a,b\nx,y\nx,\n' > in.csv
 expect_exit 0 "$PROGRAM" in.csv -q a -q b
+expect_text out '<svg'
+expect_exit 0 "$PROGRAM" in.csv -q a -q b --table
 expect_text out 'x,,1'
 
 expect_exit 2 "$PROGRAM" missing -q a -q b
