@@ -1,6 +1,7 @@
 // Puts the mosaic together as SVG.
 import markup
 import ./analysis { Analysis }
+import ./axes
 import ./layout { Layout }
 import ./marks { mark_for, px, shade_for }
 import ./wording
@@ -11,14 +12,18 @@ const count_size = 11.0
 pub fn as_svg(analysis: Analysis, order: [Int]) -> Text {
   layout = Layout(analysis.crosstab.grid, analysis.tiles.map(tile => tile.count), order)
   tiles = List.filled_by(layout.rects.size, cell => tile_svg(analysis, layout, order, cell))
-  width = (layout.width + 2.0 * margin).ceil()
-  height = (layout.height + 2.0 * margin).ceil()
+  labels = axes.draw(layout, analysis.crosstab.questions)
+  left = (margin + labels.room_on(:left)).ceil()
+  top = (margin + labels.room_on(:top)).ceil()
+  width = (left + layout.width + labels.room_on(:right) + margin).ceil()
+  height = (top + layout.height + labels.room_on(:bottom) + margin).ceil()
   svg: Html = """
     <svg xmlns='http://www.w3.org/2000/svg' width='{width}' height='{height}' viewBox='0 0 {width} {height}' font-family='Helvetica, Arial, sans-serif'>
     <rect width='100%' height='100%' fill='#ffffff'/>
-    <g transform='translate({margin} {margin})'>
+    <g transform='translate({left} {top})'>
     <g id='tiles' font-size='{count_size}' text-anchor='middle'>
     {tiles}</g>
+    {labels.svg}
     </g>
     </svg>
 

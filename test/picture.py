@@ -59,6 +59,9 @@ def check(names, rows):
     assert not unseen, unseen
     assert min(scales) > 0 and math.isclose(min(scales), max(scales), rel_tol=1e-9)
 
+    labels = {label.text for label in picture.find(".//*[@id='axes']").iter(SVG + "text")}
+    assert labels == set(names).union(*answers), labels
+
 
 def random_rows(rng, question_count, row_count):
     choices = ["", "yes", "</svg> & 'so' \"on\"", "日本語"]
