@@ -51,6 +51,24 @@ test "the picture is split for its strongest surprise, unless the order is kept"
   })
 }
 
+test "the picture says what it assumed, and what it found" with scenarios {
+  input = "a,b\n" + "1,x\n".repeat(30) + "2,\n".repeat(20)
+  with_tool(() => {
+    surprising = run_command("-q a -q b", input: input).stdout
+    expect surprising.contains(">50 responses by a and b<")
+    expect surprising.contains("the questions are unrelated")
+    expect surprising.contains("outlined — a: 2, b: (skipped)<")
+    expect surprising.contains(">20 responses, 8.00 expected, residual 4.24<")
+
+    accepted = run_command("-q a -q b -a b,a", input: input).stdout
+    expect accepted.contains("nothing else: b and a.<") and accepted.contains(">No surprises")
+    expect not accepted.contains("strongest")
+
+    rare = run_command("-q a -q b --min-expected 19", input: input).stdout
+    expect rare.contains("Every expected count is too small") and rare.contains("(under 19)")
+  })
+}
+
 test "a mistake in the command exits with 2" with scenarios {
   with_tool(() => {
     expect run_command("in.csv -q form")

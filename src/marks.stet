@@ -52,6 +52,17 @@ pub fn Mark.svg(self, rect: Rect) -> Html {
   }
 }
 
+// A frame just outside the mark, in the gap around it.
+pub fn Mark.outline(self, rect: Rect) -> Html {
+  (x, y) = rect.center()
+  (width, height) = match self {
+    :box(_) => (rect.width + 3.0, rect.height + 3.0)
+    :marker(_) => (marker_gap + 4.0, marker_gap + 4.0)
+  }
+
+  "<rect id='strongest' x='{px(x - width / 2.0)}' y='{px(y - height / 2.0)}' width='{px(width)}' height='{px(height)}' fill='none' stroke='#111111' stroke-width='2'/>"
+}
+
 // The size isn't rounded, or a thin tile would have the wrong area.
 fn box_svg(rect: Rect, shade: Shade) -> Html {
   dashes = if shade is :white { "3 2" } else { "none" }

@@ -2,29 +2,46 @@
 import markup
 import ./analysis { Analysis }
 import ./axes
+import ./captions
 import ./layout { Layout }
 import ./marks { mark_for, px, shade_for }
+import ./surprise
 import ./wording
 
 const margin = 28.0
+const spacing = 18.0
 const count_size = 11.0
 
 pub fn as_svg(analysis: Analysis, order: [Int]) -> Text {
   layout = Layout(analysis.crosstab.grid, analysis.tiles.map(tile => tile.count), order)
   tiles = List.filled_by(layout.rects.size, cell => tile_svg(analysis, layout, order, cell))
   labels = axes.draw(layout, analysis.crosstab.questions)
+  outline: Html = if surprise.strongest(analysis.tiles) is some(cell) {
+    mark_for(analysis.tiles[cell]).outline(layout.rects[cell])
+  } else {
+    ""
+  }
+
   left = (margin + labels.room_on(:left)).ceil()
-  top = (margin + labels.room_on(:top)).ceil()
   width = (left + layout.width + labels.room_on(:right) + margin).ceil()
-  height = (top + layout.height + labels.room_on(:bottom) + margin).ceil()
+  heading = captions.heading(analysis, order, width - 2.0 * margin)
+  legend = captions.legend(analysis, width - 2.0 * margin)
+  top = (margin + heading.height + spacing + labels.room_on(:top)).ceil()
+  legend_top = (top + layout.height + labels.room_on(:bottom) + spacing).ceil()
+  height = (legend_top + legend.height + margin).ceil()
   svg: Html = """
     <svg xmlns='http://www.w3.org/2000/svg' width='{width}' height='{height}' viewBox='0 0 {width} {height}' font-family='Helvetica, Arial, sans-serif'>
     <rect width='100%' height='100%' fill='#ffffff'/>
+    <g transform='translate({margin} {margin})'>
+    {heading.parts}</g>
     <g transform='translate({left} {top})'>
     <g id='tiles' font-size='{count_size}' text-anchor='middle'>
     {tiles}</g>
+    {outline}
     {labels.svg}
     </g>
+    <g transform='translate({margin} {legend_top})'>
+    {legend.parts}</g>
     </svg>
 
     """

@@ -1,10 +1,21 @@
 // The sentences in the picture.
 import ./analysis { Analysis }
 import ./answer { Answer }
+import ./surprise { MinExpected, Verdict, mild_residual, strong_residual }
 
+pub const footnote = """
+  A tile's area is its count. A residual is (count − expected) ÷ √expected. Chance alone can lightly shade up to one tile in twenty.
+  """
+
+const skipped_name = "(skipped)"
+
+// An answer that reads like a skip is put in quotes.
 pub fn answer_name(answer: Answer) -> Text {
-  if answer is :given(text) { text } else { "(skipped)" }
+  :given(text) = answer else return skipped_name
+  if text == skipped_name { "“{text}”" } else { text }
 }
+
+expect answer_name(:given("(skipped)")) != answer_name(:skipped)
 
 // Names a combination, as in "form: paper, income: (skipped)".
 pub fn combination(analysis: Analysis, order: [Int], cell: Int) -> Text {
@@ -22,4 +33,52 @@ pub fn numbers(analysis: Analysis, cell: Int) -> Text {
   counts = "{tile.count.with_noun("response", "responses")}, {tile.expected.to_fixed(2)} expected"
   residual = tile.residual() else return counts
   "{counts}, residual {residual.to_fixed(2)}"
+}
+
+pub fn title(analysis: Analysis, order: [Int]) -> Text {
+  responses = analysis.crosstab.responses.with_noun("response", "responses")
+  "{responses} by {question_list(analysis, order)}"
+}
+
+pub fn assumptions(analysis: Analysis) -> Text {
+  groups =
+    analysis.accepted.filter(group => group.size > 1).map(group => question_list(analysis, group))
+  if groups.is_empty() {
+    return "Expected counts assume that the questions are unrelated."
+  }
+
+  "Expected counts allow for how these are related, and for nothing else: {groups.join("; ")}."
+}
+
+pub fn finding(analysis: Analysis, order: [Int]) -> Text {
+  if surprise.strongest(analysis.tiles) is some(cell) {
+    place = combination(analysis, order, cell)
+    return "Strongest surprise, outlined — {place}\n{numbers(analysis, cell)}"
+  }
+
+  if analysis.tiles.all(tile => tile.verdict is :not_judged) {
+    "Every expected count is too small to judge."
+  } else {
+    "No surprises among the tiles that could be judged."
+  }
+}
+
+pub fn meaning(verdict: Verdict, min_expected: MinExpected) -> Text {
+  match verdict {
+    :far_more => "{verdict.label} (residual ≥ {strong_residual})"
+    :more => "{verdict.label} (residual ≥ {mild_residual})"
+    :as_expected => verdict.label
+    :fewer => "{verdict.label} (residual ≤ −{mild_residual})"
+    :far_fewer => "{verdict.label} (residual ≤ −{strong_residual})"
+    :not_judged => "{verdict.label} (under {min_expected})"
+  }
+}
+
+// Names questions, as in "language, age and form".
+fn question_list(analysis: Analysis, questions: [Int]) -> Text {
+  require questions.size >= 2
+
+  var names = questions.map(question => analysis.crosstab.questions[question].name)
+  last = names.remove(names.size - 1)
+  "{names.join(", ")} and {last}"
 }
