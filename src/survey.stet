@@ -37,7 +37,7 @@ pub fn normalized(text: Str) -> Text {
 pub fn read(text: Str, columns: [Column], skip_codes: [Text]) -> Tally {
   // The header is checked here, and not by the reader, since columns that aren't counted may share
   // a name.
-  var reader = csv.reader(text, csv.guess_separator(text))
+  var reader = csv.reader(text, separator_for(text, columns))
   if not reader.next() { fail SurveyError.no_header }
   header = reader.row.map(name => normalized(name))
   places = columns.map(column => place_in(header, column.name))
@@ -55,6 +55,21 @@ pub fn read(text: Str, columns: [Column], skip_codes: [Text]) -> Tally {
   }
 
   tally
+}
+
+// Questions often have commas in them, which can mislead a guess. So this prefers a separator that
+// gives a header with every column in it.
+fn separator_for(text: Str, columns: [Column]) -> csv.Separator {
+  guess = csv.guess_separator(text)
+  candidates: List<csv.Separator> = [guess, ',', ';', '\t']
+  for separator in candidates {
+    var reader = csv.reader(text, separator)
+    _ = reader.next() catch _ { continue }  // A quoted name is malformed with a wrong separator.
+    header = reader.row.map(name => normalized(name))
+    if columns.all(column => header.has(normalized(column.name))) { return separator }
+  }
+
+  guess
 }
 
 fn place_in(header: [Text], name: Str) -> Int {

@@ -42,3 +42,8 @@ test "damaged input is refused, and no row is left out" {
   expect read("a,b\n1,2\n3,4,5\n", both, []) fails SurveyError.wrong_cell_count(3, 3, 2)
   expect read("a,b\n1,\"2\n", both, []) fails csv.ParseError { kind: :unclosed_quote, .. }
 }
+
+test "commas in a question don't hide that the file has semicolons" {
+  columns: List<Column> = [Column { name: "age" }, Column { name: "pay, gross, a year" }]
+  expect rows_of(read("age;pay, gross, a year\n3;10,5\n3;10,5\n", columns, [])) == ["3 10,5: 2"]
+}
