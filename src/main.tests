@@ -105,3 +105,19 @@ test "a reader that goes away ends the tool with 141" with scenarios {
     expect process.wait_for_exit(1m) == 141
   })
 }
+
+test "damaged input is drawn or refused, and never crashes" (position: u8, new_byte: u8?)
+    with scenarios {
+  var input = copy "a,\"b\"\r\n1,\"x,\n\"\"é\"\n,y\n1,y\n".bytes
+  at = Int(position) % input.size
+  if new_byte is some(byte) { input[at] = byte } else { input.truncate(at) }
+  with_tool(() => {
+    write_file("damaged.csv", input)
+    result = run_command("damaged.csv -q a -q b")
+    if result.exit_code == 0 {
+      expect result.stdout.ends_with("</svg>\n") and result.stderr == ""
+    } else {
+      expect result.exit_code == 1 and result.stdout == "" and result.stderr.starts_with("mosaic: ")
+    }
+  })
+}

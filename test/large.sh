@@ -1,0 +1,21 @@
+#!/bin/sh
+# Runs a million responses with 100,000 combinations through the built program.
+set -eu
+
+awk 'BEGIN {
+  srand(1)
+  print "a,b,c,d,e"
+  for (row = 0; row < 1000000; row++) {
+    a = int(rand() * 10)
+    last = int(rand() * (a == 0 ? 3 : 10))
+    print a "," int(rand() * 10) "," int(rand() * 10) "," int(rand() * 10) "," (last == 0 ? "" : last)
+  }
+}' > in.csv
+set -- in.csv -q a -q b -q c -q d -q e --accept a,b --accept b,c --accept c,a
+
+"$PROGRAM" "$@" --table > tiles.csv
+[ "$(awk -F, 'NR > 1 { tiles++; total += $6 } END { print tiles, total }' tiles.csv)" = "100000 1000000" ]
+
+"$PROGRAM" "$@" > out.svg
+[ "$(grep -c '^<g><title>' out.svg)" = 100000 ]
+grep -q '1,000,000 responses by a, e, ' out.svg
