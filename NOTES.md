@@ -23,3 +23,17 @@
 ## Other rules
 - The fit matches each accepted total to a hundred-millionth of a response. If that takes over 1,000
   rounds, as it can when combinations are empty, it settles for a thousandth.
+- Expected counts are rounded to six decimal places before they're judged.
+- Of equally strong surprises, the first in `--table` is the strongest. Of equally good orders, the one
+  that keeps the earlier questions first is used. With no surprise, the order is the one given.
+- When the order is chosen, a question that everyone answered alike is split last.
+- A question's categories are the answers that occur, so it has no skipped category if nobody skipped it.
+- Answers and column names are trimmed, and compared in Unicode's composed form. Case matters.
+- Answers are ordered by their numbers and then alphabetically, with the skip last.
+- Cells may be separated by commas, semicolons, tabs or bars. A blank line isn't a response, but a row of
+  blank cells is. A row with too few or too many cells stops the run, and so does having no responses.
+- `--accept` is a row of CSV, so a name with a comma in it goes in double quotes.
+- `--out` may not be the input file.
+- The first split is across and is labeled on top. The next are labeled left, bottom, right, and so on.
+- The picture grows with the number of tiles. A label is cut at 36 columns, but a tooltip never is.
+- In `--table` a skip is a blank cell, and an answer that a spreadsheet could run as a formula gets a `'`.
