@@ -1,0 +1,67 @@
+#!/usr/bin/env python3
+"""Checks the order of the answers, in the table and the picture, against a model of the rule."""
+import csv
+import fractions
+import itertools
+import os
+import random
+import re
+import subprocess
+import xml.etree.ElementTree as xml
+
+NUMBER = re.compile(r"((?:\A[-−+])?[0-9]+(?:,[0-9]{3}(?![0-9]))*(?:\.[0-9]+)?)")
+
+
+def model_key(answer):
+    pieces = []
+    for at, piece in enumerate(NUMBER.split(answer)):
+        if at % 2 == 1:
+            pieces.append((0, fractions.Fraction(piece.replace(",", "").replace("−", "-"))))
+        elif piece:
+            pieces.append((1, piece.lower()))
+    return (answer == "", pieces, answer)
+
+
+def run(counts, options):
+    rows = [(answer, "x") for answer, count in counts.items() for _ in range(count)]
+    rng.shuffle(rows)
+    with open("in.csv", "w", newline="", encoding="utf-8") as file:
+        csv.writer(file).writerows([("a", "b")] + rows)
+    return subprocess.check_output([os.environ["PROGRAM"], "in.csv", "--keep-order"] + options).decode()
+
+
+def listed(counts):
+    """Returns each row's answer and count, without the ' that guards a formula."""
+    _, *rows = csv.reader(run(counts, ["-q", "a", "-q", "b", "--table"]).splitlines())
+    return [(row[0].removeprefix("'"), int(row[2])) for row in rows]
+
+
+def drawn(counts, questions, axis):
+    """Returns each tile's answer and count, in the order that they stand along the axis."""
+    tiles = []
+    for title, mark, *_ in xml.fromstring(run(counts, questions)).find(".//*[@id='tiles']"):
+        names, numbers, _ = title.text.split("\n")
+        answer = dict(part.split(": ") for part in names.split(", "))["a"]
+        tiles.append((float(mark.get(axis)), answer.replace("(skipped)", ""), int(numbers.split()[0])))
+    return [(answer, count) for _, answer, count in sorted(tiles)]
+
+
+def check(answers):
+    counts = {answer: rng.randint(1, 3) for answer in answers}
+    wanted = [(answer, counts[answer]) for answer in sorted(counts, key=model_key)]
+    for where, found in [
+        ("table", listed(counts)),
+        ("picture, across", drawn(counts, ["-q", "a", "-q", "b"], "x")),
+        ("picture, down", drawn(counts, ["-q", "b", "-q", "a"], "y")),
+    ]:
+        for got, expected in itertools.zip_longest(found, wanted):
+            assert got == expected, f"{where}: found {got} where {expected} belongs"
+
+
+rng = random.Random(1)
+
+# Every answer that has up to four of these parts, and then longer ones at random.
+PARTS = ["0", "1", "9", "050", ",", ".", "-", "−", "+", "é", "É"]
+check("".join(parts) for size in range(5) for parts in itertools.product(PARTS, repeat=size))
+MORE_PARTS = PARTS + [",000", ",999", "00", "9" * 20, "$", "٣"]
+check("".join(rng.choices(MORE_PARTS, k=rng.randint(5, 9))) for _ in range(10_000))
