@@ -31,9 +31,9 @@ def run(counts, options):
 
 
 def listed(counts):
-    """Returns each row's answer and count, without the ' that guards a formula."""
+    """Returns each row's answer and count. A ' at the start or after a comma only guards a formula."""
     _, *rows = csv.reader(run(counts, ["-q", "a", "-q", "b", "--table"]).splitlines())
-    return [(row[0].removeprefix("'"), int(row[2])) for row in rows]
+    return [(re.sub("(^|,)'", r"\1", row[0]), int(row[2])) for row in rows]
 
 
 def drawn(counts, questions, axis):
