@@ -19,6 +19,9 @@
 5. A tile with too small an expected count is never shaded as a surprise.
 6. The expected counts keep the relationships that we accept, and assume no others.
 7. No other splitting order brings the strongest surprise further forward.
+8. Answers that differ only in one number stand in the order of its value, in the picture and the table
+   alike. README.md says how a number is read.
+9. Ordering never merges or respells answers, or changes a tile's count.
 
 ## Other rules
 - The fit matches each accepted total to a hundred-millionth of a response. If that takes over 1,000
@@ -29,7 +32,6 @@
 - When the order is chosen, a question that everyone answered alike is split last.
 - A question's categories are the answers that occur, so it has no skipped category if nobody skipped it.
 - Answers and column names are trimmed, and compared in Unicode's composed form. Case matters.
-- Answers are ordered by their numbers and then alphabetically, with the skip last.
 - Cells may be separated by commas, semicolons, tabs or bars. A blank line isn't a response, but a row of
   blank cells is. A row with too few or too many cells stops the run, and so does having no responses.
 - `--accept` is a row of CSV, so a name with a comma in it goes in double quotes.

@@ -37,6 +37,21 @@ It exits with 1 if the responses can't be counted, and with 2 for a wrong option
 read or written. Ten million responses take about a second. Every combination gets a tile, and a million
 tiles take about 700 MB, so splitting by columns of ids or free text can run out of memory (exit 102).
 
+## The order of the answers
+The picture and `--table` put answers in the same order. They're compared from left to right, as numbers
+and the text between them. A number comes before text, case is ignored, and the skip is last.
+
+- A number is a run of the digits 0 to 9, continued by each comma that has exactly three digits after it.
+  It may end with a point and more digits.
+- A `-`, `−` or `+` is its sign only as the answer's first character, directly before a digit. Elsewhere,
+  as in `18-24` or `-$5`, it's text.
+- Numbers compare by their exact value, however long they are. Answers that tie, such as `01`, `1` and
+  `1.0`, stay separate categories, in the order of their characters' codes.
+
+An answer can't tell us whether `1.000` means one or a thousand, and this rule reads it as one. So other
+ways to write numbers, such as decimal commas (`0,25`) or no digit before the point (`.5`), may be out
+of order.
+
 ## What's proved
 These hold for every run that finishes.
 - The tiles' counts add up exactly to the number of responses that were read. Reading each row of the
@@ -52,6 +67,9 @@ These hold for every run that finishes.
 - **Expected counts:** against formulas, the accepted totals, and a published fit of Berkeley's admissions.
 - **Areas:** each is its count on one scale, and tiles don't overlap. A script also reads the SVG back,
   and checks its areas, markers, colors and labels against a count and a fit of its own.
-- **The order:** which surprise is strongest, and that none of the 24 orders of four questions scores better.
+- **The order of the answers:** against the exact values of generated numbers. A script also compares the
+  table and the picture with a model of the rule, and checks each answer's spelling and count.
+- **The splitting order:** which surprise is strongest, and that none of the 24 orders of four questions
+  scores better.
 
 NOTES.md has the choices that were made where the spec is silent.
