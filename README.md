@@ -58,6 +58,8 @@ These hold for every run that finishes.
   CSV, and putting it in the right tile, are only tested.
 - A cell is taken as a skip exactly when it's blank or a skip code, and the tally counts each response
   under its own answers, skips included. Trimming the cell first is only tested.
+- Sorting a question's answers never merges, respells or loses one. The order that it gives, and that
+  each count stays with its answers, are only tested.
 - A tile whose expected count is below the minimum is never a surprise, and only a surprise is given a
   blue or orange shade. Working out the expected count, and writing the shade into the SVG, are only tested.
 - A marker is chosen for each empty combination, and a box for each other one. That the marker has no

@@ -10,6 +10,9 @@ const zero_or_comma = ascii_set("0,")
 // Orders answers for reading: "5-9" comes before "10-14", case is ignored, and a skip comes last.
 // Answers that tie, such as "01" and "1", go by their characters' codes.
 pub fn in_reading_order(answers: [Answer]) -> List<Answer> {
+  // No answer is merged with another, respelled or lost.
+  claim is_permutation(result, answers)
+
   answers.sorted_by(answer => match answer {
     :given(text) => (0, reading_key(text), text)
     :skipped => (1, List<(Int, Text)>(), "")
