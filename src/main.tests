@@ -69,6 +69,20 @@ test "the picture says what it assumed, and what it found" with scenarios {
   })
 }
 
+test "of equally strong surprises, the first in the table is outlined" with scenarios {
+  // 0 where 5⅓ are expected, and 20 where 12 are, both have a residual of exactly 4 ÷ √3.
+  input = "a,b\n"
+    + "x,-2\n".repeat(16)
+    + "x,-1\n".repeat(16)
+    + "x,0\n".repeat(22)
+    + "y,-1\n".repeat(20)
+    + "y,0\n".repeat(7)
+  with_tool(() => {
+    expect run_command("-q a -q b --keep-order", input: input).stdout
+      .contains("outlined — a: y, b: -2<")
+  })
+}
+
 fn expect_table(options: Str, input: Str, listed: Str) {
   with_tool(() => {
     expect run_command("{options} --table", input: input) == CommandResult { stdout: listed }
