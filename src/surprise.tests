@@ -41,3 +41,20 @@ test "no surprise is stronger than the strongest" (pairs: List<(SmallCount, Smal
       or (count - expected).pow(2) * top_expected <= (top_count - top_expected).pow(2) * expected
   }
 }
+
+test "of equally strong surprises the first is the strongest, whatever is expected of each" {
+  // The first tile expects `total ÷ parts`. The second is `parts * scale` times as far off, and
+  // expects the square of that times as many, so its residual is exactly as large.
+  parts = each(1, 2, 3, 7)
+  scale = each(1, 3, 100)
+  side = each(1, -1)
+  for total in parts..=30 * parts {
+    for count in 0..=60 {
+      expected = total * parts * scale * scale
+      other = Size.of(expected + side * scale * (count * parts - total)) else continue
+      tiles = judge([Size(count), other], [F64(total) / F64(parts), F64(expected)], 1.0)
+      if not tiles.all(tile => tile.verdict.is_surprise) { continue }
+      expect strongest(tiles) == 0 and strongest(tiles.reversed()) == 0
+    }
+  }
+}
