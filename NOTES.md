@@ -27,8 +27,10 @@
 - The fit matches each accepted total to a hundred-millionth of a response. If that takes over 1,000
   rounds, as it can when combinations are empty, it settles for a thousandth.
 - Expected counts are rounded to six decimal places before they're judged.
-- Of equally strong surprises, the first in `--table` is the strongest. Of equally good orders, the one
-  that keeps the earlier questions first is used. With no surprise, the order is the one given.
+- Of equally strong surprises, the first in `--table` is the strongest. Residuals that agree to one
+  part in a million are equally strong, so that rounding doesn't decide.
+- Of equally good orders, the one that keeps the earlier questions first is used. With no surprise, the
+  order is the one given.
 - When the order is chosen, a question that everyone answered alike is split last.
 - A question's categories are the answers that occur, so it has no skipped category if nobody skipped it.
 - Answers and column names are trimmed, and compared in Unicode's composed form. Case matters.

@@ -69,6 +69,10 @@ pub fn judge(counts: [Size], expected: [F64], min_expected: MinExpected) -> List
   List.filled_by(counts.size, cell => Tile(counts[cell], expected[cell].round_to(6), min_expected))
 }
 
+// Rounding an expected count moves a surprise's residual by up to half of this share of it. So two
+// that are this close are equally strong.
+const tie_margin = 1e-6
+
 // Returns the cell of the surprise with the largest residual, either way. Of equals, it's the
 // first.
 pub fn strongest(tiles: [Tile]) -> Int? {
@@ -79,7 +83,7 @@ pub fn strongest(tiles: [Tile]) -> Int? {
   for cell, tile in tiles {
     if not tile.verdict.is_surprise { continue }
     strength = residual(tile.count, tile.expected).abs()
-    if best is none or strength > best_strength {
+    if best is none or strength > best_strength * (1.0 + tie_margin) {
       best = cell
       best_strength = strength
     }
