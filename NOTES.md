@@ -1,16 +1,5 @@
 # Notes
 
-## Open questions about the spec
-- **Which order "brings the strongest one forward"?** A tile is equally surprising in every order, so
-  this is taken to mean that the questions which make the surprise are split first. Each split leaves
-  the strongest tile inside a smaller block, which has a residual of its own. The order chosen has the
-  largest sum of those residuals, taken in the direction of the surprise.
-- **How small is "too small an expected count"?** Under 5, the usual rule for such tables.
-- **What is a surprise?** A Pearson residual of 2 or more either way, with a darker shade from 4, as is
-  usual for mosaic plots. Nothing corrects for the number of tiles.
-- **Can an empty combination be a surprise?** Yes, if enough responses were expected there. Its marker
-  then takes the color, and still has no area.
-
 ## Rules that must always hold
 1. Every response is in exactly one tile, so the tiles' counts add up to the number of responses.
 2. A skipped answer is a category of its own. It's never dropped, or mixed with an answer that was given.
@@ -24,6 +13,14 @@
 9. Ordering never merges or respells answers, or changes a tile's count.
 
 ## Other rules
+- A surprise is a Pearson residual of 2 or more either way, with a darker shade from 4. Nothing corrects
+  for the number of tiles.
+- An expected count is too small if it's under 5, unless `--min-expected` says otherwise.
+- An empty combination can be a surprise, if enough responses were expected there. Its marker then takes
+  the color, and still has no area.
+- To bring the strongest surprise forward, the questions which make it are split first. Each split leaves
+  the strongest tile inside a smaller block, which has a residual of its own. The order chosen has the
+  largest sum of those residuals, taken in the direction of the surprise.
 - The fit matches each accepted total to a hundred-millionth of a response. If that takes over 1,000
   rounds, as it can when combinations are empty, it settles for a thousandth.
 - Expected counts are rounded to six decimal places before they're judged.
