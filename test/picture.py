@@ -7,9 +7,11 @@ import math
 import os
 import random
 import subprocess
-import xml.etree.ElementTree as xml
 
-SVG = "{http://www.w3.org/2000/svg}"
+import svg
+
+# In the order in which they're drawn.
+CHOICES = ["</svg> & 'so' \"on\"", "yes", "日本語", "(skipped)"]
 # The fill of a box and the stroke of a marker, by the sign and the strength of the surprise.
 COLORS = {
     2: ("#2b66a8", "#1d4b80"),
@@ -25,7 +27,7 @@ def draw(names, rows, options):
     with open("in.csv", "w", newline="", encoding="utf-8") as file:
         csv.writer(file).writerows([names] + rows)
     questions = [f"--question={name}" for name in names]
-    return xml.fromstring(subprocess.check_output([os.environ["PROGRAM"], "in.csv"] + questions + options))
+    return svg.Picture(subprocess.check_output([os.environ["PROGRAM"], "in.csv"] + questions + options))
 
 
 def shade(count, expected):
@@ -35,6 +37,52 @@ def shade(count, expected):
     return int(math.copysign(min(2, abs(residual) // 2), residual))
 
 
+def check_marks(tiles, counts, shades):
+    """Each combination has one mark, whose kind, color and area are right."""
+    scales = []
+    for cell, tile in tiles.items():
+        mark, count = tile.mark.attributes, counts[cell]
+        fill, ring = COLORS[shades[cell]]
+        assert tile.numbers.startswith(f"{count:,} response"), tile
+        if count == 0:
+            assert (tile.mark.tag, mark["fill"], mark["stroke"]) == ("circle", "none", ring), tile
+        else:
+            assert (tile.mark.tag, mark["fill"]) == ("rect", fill), tile
+            scales.append(float(mark["width"]) * float(mark["height"]) / count)
+    assert min(scales) > 0 and math.isclose(min(scales), max(scales), rel_tol=1e-9)
+
+
+def check_printed_counts(tiles, counts):
+    """A roomy tile has its own count written in its middle, in ink that shows."""
+    for cell, tile in tiles.items():
+        if tile.label is None:
+            width, height = (end - start for start, end in zip(tile.mark.start, tile.mark.end))
+            assert width < 50 or height < 15, tile
+            continue
+        assert counts[cell] > 0 and tile.label.text == f"{counts[cell]:,}", tile
+        assert math.dist(tile.label.start, svg.center(tile.mark)) < 0.02, tile
+        assert tile.label.attributes["fill"] != tile.mark.attributes["fill"], tile
+
+
+def check_nothing_is_hidden(picture):
+    for tile in picture.tiles:
+        assert svg.surrounds(picture.page, tile.mark), tile
+    for a, b in itertools.combinations(picture.tiles, 2):
+        assert svg.are_apart(a.mark, b.mark), (a, b)
+
+
+def check_splits(tiles, order, axis=0):
+    """The first question divides the tiles across, the next divides each part down, and so on."""
+    if not order:
+        return
+    parts = [[tile for tile in tiles if tile.answers[order[0]] == answer] for answer in CHOICES]
+    parts = [part for part in parts if part]
+    for before, after in zip(parts, parts[1:]):
+        assert max(tile.mark.end[axis] for tile in before) <= min(tile.mark.start[axis] for tile in after), order
+    for part in parts:
+        check_splits(part, order[1:], 1 - axis)
+
+
 def check(names, rows):
     """Accepts a relationship among all but the last question, whose fit has a formula."""
     picture = draw(names, rows, ["--accept", ",".join(names[:-1])])
@@ -42,29 +90,23 @@ def check(names, rows):
     counts = collections.Counter(answers)
     groups = collections.Counter(row[:-1] for row in answers)
     lasts = collections.Counter(row[-1] for row in answers)
-    unseen = set(itertools.product(*map(set, zip(*answers))))
-    scales = []
-    for title, mark, *_ in picture.find(".//*[@id='tiles']"):
-        named = dict(part.split(": ") for part in title.text.split("\n")[0].split(", "))
-        cell = tuple(named[name] for name in names)
-        unseen.remove(cell)
-        count = counts[cell]
-        fill, ring = COLORS[shade(count, groups[cell[:-1]] * lasts[cell[-1]] / len(rows))]
-        assert title.text.split("\n")[1].startswith(f"{count:,} response"), title.text
-        if count == 0:
-            assert (mark.tag, mark.get("fill"), mark.get("stroke")) == (SVG + "circle", "none", ring), cell
-        else:
-            assert (mark.tag, mark.get("fill")) == (SVG + "rect", fill), cell
-            scales.append(float(mark.get("width")) * float(mark.get("height")) / count)
-    assert not unseen, unseen
-    assert min(scales) > 0 and math.isclose(min(scales), max(scales), rel_tol=1e-9)
+    cells = set(itertools.product(*map(set, zip(*answers))))
+    shades = {cell: shade(counts[cell], groups[cell[:-1]] * lasts[cell[-1]] / len(rows)) for cell in cells}
+    tiles = {tuple(tile.answers[name] for name in names): tile for tile in picture.tiles}
+    assert set(tiles) == cells and len(picture.tiles) == len(cells)
 
-    labels = {label.text for label in picture.find(".//*[@id='axes']").iter(SVG + "text")}
-    assert labels == set(names).union(*answers), labels
+    order = list(picture.tiles[0].answers)
+    check_marks(tiles, counts, shades)
+    check_printed_counts(tiles, counts)
+    check_nothing_is_hidden(picture)
+    check_splits(picture.tiles, order)
+
+    texts = [text for part in picture.axes.children for text in [part] + part.children if text.tag == "text"]
+    assert {text.text for text in texts} == set(names).union(*answers), texts
 
 
 def random_rows(rng, question_count, row_count):
-    choices = ["", "yes", "</svg> & 'so' \"on\"", "日本語"]
+    choices = [answer.replace("(skipped)", "") for answer in CHOICES]
     sizes = [rng.randint(1, 4) for _ in range(question_count)]
     cells = list(itertools.product(*(rng.sample(choices, size) for size in sizes)))
     weights = [rng.choice([0.0001, 0.1, 1, 1, 2]) for _ in cells]

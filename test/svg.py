@@ -1,0 +1,63 @@
+"""Reads a mosaic's SVG back as a viewer would see it, with every position on the page's own axes."""
+import collections
+import re
+import xml.etree.ElementTree as xml
+
+# `start` and `end` are the corners of what a shape covers. For a text, both are its anchor.
+Shape = collections.namedtuple("Shape", "tag start end text attributes children")
+Tile = collections.namedtuple("Tile", "answers numbers verdict mark label")
+
+
+def numbers_in(text):
+    return [float(number) for number in re.findall(r"-?[0-9.]+(?:e[-+]?[0-9]+)?", text)]
+
+
+def shape_of(element, origin=(0, 0)):
+    transform = element.get("transform", "translate(0 0)")
+    assert re.fullmatch(r"translate\(\S+ \S+\)( rotate\(\S+\))?", transform), transform
+    x, y = origin = tuple(old + move for old, move in zip(origin, numbers_in(transform)))
+    tag = element.tag.removeprefix("{http://www.w3.org/2000/svg}")
+
+    def number(name):
+        return numbers_in(element.get(name, "0"))[0]
+
+    if tag == "circle":
+        reach = number("r") + number("stroke-width") / 2
+        x, y, width, height = x + number("cx") - reach, y + number("cy") - reach, 2 * reach, 2 * reach
+    else:
+        x, y, width, height = x + number("x"), y + number("y"), number("width"), number("height")
+    children = [shape_of(child, origin) for child in element]
+    return Shape(tag, (x, y), (x + width, y + height), element.text, element.attrib, children)
+
+
+def center(shape):
+    return tuple((start + end) / 2 for start, end in zip(shape.start, shape.end))
+
+
+def surrounds(outer, inner):
+    return all(outer.start[axis] <= inner.start[axis] and inner.end[axis] <= outer.end[axis] for axis in (0, 1))
+
+
+def are_apart(a, b):
+    return any(a.end[axis] <= b.start[axis] or b.end[axis] <= a.start[axis] for axis in (0, 1))
+
+
+def answers_in(text):
+    """Reads "form: paper, age: 65+" as a dictionary that keeps the order of the questions."""
+    return dict(part.split(": ") for part in text.split(", "))
+
+
+def tile_of(group):
+    title, mark, *label = group.children
+    answers, numbers, verdict = title.text.split("\n")
+    assert len(label) <= 1, label
+    return Tile(answers_in(answers), numbers, verdict, mark, label[0] if label else None)
+
+
+class Picture:
+    def __init__(self, text):
+        self.page = shape_of(xml.fromstring(text))
+        _background, _heading, plot, _legend = self.page.children
+        parts = {part.attributes["id"]: part for part in plot.children}
+        self.tiles = [tile_of(group) for group in parts["tiles"].children]
+        self.axes = parts["axes"]
