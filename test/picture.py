@@ -83,6 +83,62 @@ def check_splits(tiles, order, axis=0):
         check_splits(part, order[1:], 1 - axis)
 
 
+def blocks_along(tiles, order, depth):
+    """Returns the blocks that one split makes along its own side of the plot, in order."""
+    axis, is_far = depth % 2, depth % 4 >= 2
+    for question in order[1 - axis : depth : 2]:
+        outermost = (max if is_far else min)((tile.answers[question] for tile in tiles), key=CHOICES.index)
+        tiles = [tile for tile in tiles if tile.answers[question] == outermost]
+
+    def place(tile):
+        return [CHOICES.index(tile.answers[question]) for question in order[axis : depth + 1 : 2]]
+
+    return [list(block) for _, block in itertools.groupby(sorted(tiles, key=place), key=place)]
+
+
+def extent(tiles, axis):
+    """Returns where some tiles start and end. A marker stands for a tile that has no size."""
+    ends = [
+        point[axis]
+        for mark in (tile.mark for tile in tiles)
+        for point in ([mark.start, mark.end] if mark.tag == "rect" else [svg.center(mark)])
+    ]
+    return min(ends), max(ends)
+
+
+def check_band(picture, band, order, depth):
+    """Each bracket holds the tiles that have its answer, and no others along that side."""
+    axis, across, outward = depth % 2, 1 - depth % 2, 1 if depth % 4 >= 2 else -1
+    edge = max(outward * end for end in extent(picture.tiles, across))
+    blocks = blocks_along(picture.tiles, order, depth)
+    assert len(band.labels) == len(blocks), band
+    for (bracket, leader, text), block in zip(band.labels, blocks):
+        assert {text.text} == {tile.answers[order[depth]] for tile in block}, text
+        assert (text.attributes["font-style"] == "italic") == (text.text == "(skipped)"), text
+        start, end = extent(block, axis)
+        assert bracket[0][axis] - 0.02 <= start and end <= bracket[1][axis] + 0.02, text
+        assert abs(leader[0][axis] - (bracket[0][axis] + bracket[1][axis]) / 2) < 0.02, text
+        assert leader[1][axis] == text.start[axis], text
+        steps_out = [outward * point[across] for point in (bracket[0], leader[1], text.start, band.heading.start)]
+        assert edge < steps_out[0] and steps_out == sorted(steps_out), text
+        assert svg.surrounds(picture.page, text), text
+    for before, after in zip(band.labels, band.labels[1:]):
+        assert before.bracket[1][axis] < after.bracket[0][axis], (before, after)
+        assert before.text.start[axis] < after.text.start[axis], (before, after)
+
+
+def check_labels(picture, order):
+    """The splits are named on top, left, bottom, right and so on, with the later ones further in."""
+    bands = {band.heading.text: band for band in picture.bands}
+    assert sorted(bands) == sorted(order) and len(picture.bands) == len(order), bands
+    for depth, question in enumerate(order):
+        assert svg.surrounds(picture.page, bands[question].heading), question
+        check_band(picture, bands[question], order, depth)
+    for depth, (outer, inner) in enumerate(zip(order, order[4:])):
+        across, outward = 1 - depth % 2, 1 if depth % 4 >= 2 else -1
+        assert outward * bands[inner].heading.start[across] < outward * bands[outer].labels[0].bracket[0][across]
+
+
 def check(names, rows):
     """Accepts a relationship among all but the last question, whose fit has a formula."""
     picture = draw(names, rows, ["--accept", ",".join(names[:-1])])
@@ -100,9 +156,7 @@ def check(names, rows):
     check_printed_counts(tiles, counts)
     check_nothing_is_hidden(picture)
     check_splits(picture.tiles, order)
-
-    texts = [text for part in picture.axes.children for text in [part] + part.children if text.tag == "text"]
-    assert {text.text for text in texts} == set(names).union(*answers), texts
+    check_labels(picture, order)
 
 
 def random_rows(rng, question_count, row_count):
@@ -116,6 +170,11 @@ def random_rows(rng, question_count, row_count):
 rng = random.Random(1)
 for question_count, row_count, _ in itertools.product([2, 3, 4, 5], [1, 30, 3000], range(5)):
     check(["a", "b<", "c", "d", "e"][:question_count], random_rows(rng, question_count, row_count))
+
+# A long answer is cut in its label, and is whole in its tooltip.
+picture = draw(["a", "b"], [("x" * 37, "y" * 36)], [])
+assert picture.tiles[0].answers == {"a": "x" * 37, "b": "y" * 36}
+assert {band.labels[0].text.text for band in picture.bands} == {"x" * 35 + "…", "y" * 36}
 
 # A character that XML forbids mustn't spoil the whole picture.
 draw(["a", "b"], [("bell\x07", "\uffff"), ("x", "y")], [])

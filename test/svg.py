@@ -6,6 +6,9 @@ import xml.etree.ElementTree as xml
 # `start` and `end` are the corners of what a shape covers. For a text, both are its anchor.
 Shape = collections.namedtuple("Shape", "tag start end text attributes children")
 Tile = collections.namedtuple("Tile", "answers numbers verdict mark label")
+# A line leads from an answer's bracket to its text. Each is a pair of points.
+Label = collections.namedtuple("Label", "bracket leader text")
+Band = collections.namedtuple("Band", "heading labels")
 
 
 def numbers_in(text):
@@ -54,10 +57,24 @@ def tile_of(group):
     return Tile(answers_in(answers), numbers, verdict, mark, label[0] if label else None)
 
 
+def label_of(path, text):
+    numbers = numbers_in(path.attributes["d"])
+    points = [(path.start[0] + x, path.start[1] + y) for x, y in zip(numbers[::2], numbers[1::2])]
+    return Label(points[:2], points[2:], text)
+
+
+def pairs(shapes):
+    assert len(shapes) % 2 == 0, shapes
+    return list(zip(shapes[::2], shapes[1::2]))
+
+
 class Picture:
     def __init__(self, text):
         self.page = shape_of(xml.fromstring(text))
         _background, _heading, plot, _legend = self.page.children
         parts = {part.attributes["id"]: part for part in plot.children}
         self.tiles = [tile_of(group) for group in parts["tiles"].children]
-        self.axes = parts["axes"]
+        self.bands = [
+            Band(heading, [label_of(path, text) for path, text in pairs(labels.children)])
+            for labels, heading in pairs(parts["axes"].children)
+        ]
