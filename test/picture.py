@@ -12,14 +12,15 @@ import svg
 
 # In the order in which they're drawn.
 CHOICES = ["</svg> & 'so' \"on\"", "yes", "日本語", "(skipped)"]
-# The fill of a box and the stroke of a marker, by the sign and the strength of the surprise.
-COLORS = {
-    2: ("#2b66a8", "#1d4b80"),
-    1: ("#a6c9e8", "#4d8fcb"),
-    0: ("#dedcd6", "#97948c"),
-    -1: ("#f6c39b", "#e08a45"),
-    -2: ("#bf4d16", "#8f360b"),
-    None: ("#ffffff", "#97948c"),
+# A box's fill, a marker's stroke, the words for them, and what the legend adds to those.
+Shade = collections.namedtuple("Shade", "fill ring words limit")
+SHADES = {
+    "far_more": Shade("#2b66a8", "#1d4b80", "far more than expected", " (residual ≥ 4)"),
+    "more": Shade("#a6c9e8", "#4d8fcb", "more than expected", " (residual ≥ 2)"),
+    "as_expected": Shade("#dedcd6", "#97948c", "about as expected", ""),
+    "fewer": Shade("#f6c39b", "#e08a45", "fewer than expected", " (residual ≤ −2)"),
+    "far_fewer": Shade("#bf4d16", "#8f360b", "far fewer than expected", " (residual ≤ −4)"),
+    "not_judged": Shade("#ffffff", "#97948c", "too few expected to judge", " (under 5)"),
 }
 
 
@@ -30,19 +31,36 @@ def draw(names, rows, options):
     return svg.Picture(subprocess.check_output([os.environ["PROGRAM"], "in.csv"] + questions + options))
 
 
-def shade(count, expected):
+def residual(count, expected):
+    return (count - expected) / math.sqrt(expected)
+
+
+def verdict(count, expected):
     if round(expected, 6) < 5:
-        return None
-    residual = (count - expected) / math.sqrt(expected)
-    return int(math.copysign(min(2, abs(residual) // 2), residual))
+        return "not_judged"
+    strength = abs(residual(count, expected))
+    if strength < 2:
+        return "as_expected"
+    return ("far_" if strength >= 4 else "") + ("more" if count > expected else "fewer")
 
 
-def check_marks(tiles, counts, shades):
+def strongest_surprise(counts, expected):
+    """Of equals, returns the one that's first in the table."""
+    strengths = {
+        cell: abs(residual(counts[cell], expected[cell]))
+        for cell in sorted(expected, key=lambda cell: [CHOICES.index(answer) for answer in cell])
+        if verdict(counts[cell], expected[cell]) not in ("as_expected", "not_judged")
+    }
+    return next((cell for cell in strengths if math.isclose(strengths[cell], max(strengths.values()))), None)
+
+
+def check_marks(tiles, counts, expected):
     """Each combination has one mark, whose kind, color and area are right."""
     scales = []
     for cell, tile in tiles.items():
         mark, count = tile.mark.attributes, counts[cell]
-        fill, ring = COLORS[shades[cell]]
+        fill, ring, words, _ = SHADES[verdict(count, expected[cell])]
+        assert tile.verdict == words, tile
         assert tile.numbers.startswith(f"{count:,} response"), tile
         if count == 0:
             assert (tile.mark.tag, mark["fill"], mark["stroke"]) == ("circle", "none", ring), tile
@@ -139,6 +157,31 @@ def check_labels(picture, order):
         assert outward * bands[inner].heading.start[across] < outward * bands[outer].labels[0].bracket[0][across]
 
 
+def check_outline(picture, strongest):
+    """The heading names the strongest surprise, and the outline is around that tile alone."""
+    if strongest is None:
+        assert picture.outline is None and "outlined" not in picture.heading, picture.heading
+        return
+    answers = ", ".join(f"{question}: {answer}" for question, answer in strongest.answers.items())
+    assert picture.heading.endswith(f"outlined — {answers} {strongest.numbers}"), picture.heading
+    assert picture.outline.attributes["fill"] == "none"
+    assert math.dist(svg.center(picture.outline), svg.center(strongest.mark)) < 0.02, strongest
+    assert [tile for tile in picture.tiles if svg.surrounds(picture.outline, tile.mark)] == [strongest]
+
+
+def check_legend(picture):
+    """Each color stands beside the words for the tiles that have it, below the plot."""
+    assert sorted((words.text, swatch.tag, swatch.attributes["fill"]) for swatch, words in picture.legend) == sorted(
+        [(shade.words + shade.limit, "rect", shade.fill) for shade in SHADES.values()]
+        + [("no responses (colored if that's a surprise)", "circle", "none")]
+    )
+    for swatch, words in picture.legend:
+        assert 0 < words.start[0] - swatch.end[0] < 15 and abs(words.start[1] - svg.center(swatch)[1]) < 7, words
+        assert svg.surrounds(picture.page, swatch) and extent(picture.tiles, 1)[1] < swatch.start[1], swatch
+    for (a, _), (b, _) in itertools.combinations(picture.legend, 2):
+        assert svg.are_apart(a, b), (a, b)
+
+
 def check(names, rows):
     """Accepts a relationship among all but the last question, whose fit has a formula."""
     picture = draw(names, rows, ["--accept", ",".join(names[:-1])])
@@ -147,16 +190,18 @@ def check(names, rows):
     groups = collections.Counter(row[:-1] for row in answers)
     lasts = collections.Counter(row[-1] for row in answers)
     cells = set(itertools.product(*map(set, zip(*answers))))
-    shades = {cell: shade(counts[cell], groups[cell[:-1]] * lasts[cell[-1]] / len(rows)) for cell in cells}
+    expected = {cell: groups[cell[:-1]] * lasts[cell[-1]] / len(rows) for cell in cells}
     tiles = {tuple(tile.answers[name] for name in names): tile for tile in picture.tiles}
     assert set(tiles) == cells and len(picture.tiles) == len(cells)
 
     order = list(picture.tiles[0].answers)
-    check_marks(tiles, counts, shades)
+    check_marks(tiles, counts, expected)
     check_printed_counts(tiles, counts)
     check_nothing_is_hidden(picture)
     check_splits(picture.tiles, order)
     check_labels(picture, order)
+    check_outline(picture, tiles.get(strongest_surprise(counts, expected)))
+    check_legend(picture)
 
 
 def random_rows(rng, question_count, row_count):

@@ -71,9 +71,14 @@ def pairs(shapes):
 class Picture:
     def __init__(self, text):
         self.page = shape_of(xml.fromstring(text))
-        _background, _heading, plot, _legend = self.page.children
+        _background, heading, plot, legend = self.page.children
         parts = {part.attributes["id"]: part for part in plot.children}
         self.tiles = [tile_of(group) for group in parts["tiles"].children]
+        self.outline = parts.get("strongest")
+        self.heading = " ".join(line.text for line in heading.children)
+        self.legend = [
+            (swatch, words) for swatch, words in zip(legend.children, legend.children[1:]) if swatch.tag != "text"
+        ]
         self.bands = [
             Band(heading, [label_of(path, text) for path, text in pairs(labels.children)])
             for labels, heading in pairs(parts["axes"].children)
