@@ -1,5 +1,6 @@
 // Numbers the combinations of several questions' answers, so that a flat list can hold a value for
 // each. A combination's number is its cell, and the last question's answer changes fastest.
+part proofs/grid
 
 pub type AnswerCount = Size where it >= 1
 
@@ -8,11 +9,26 @@ pub type Grid {
   pub readonly cell_count: Size,
   strides: List<Size>,  // How far apart two cells are if they differ by one step in a question.
 }
+  claim @strides.size == @sizes.size
+  claim @cell_count == combinations(@sizes)
+  claim every question, stride in @strides { stride == combinations(@sizes[question + 1..]) }
+
+spec fn combinations(sizes: [AnswerCount]) -> Int {
+  claim result >= 1
+
+  if sizes.is_empty() { 1 } else { sizes[0] * combinations(sizes[1..]) }
+}
 
 // Returns none if there are more combinations than a list could hold.
 pub fn Grid.of(sizes: [AnswerCount]) -> Grid? {
+  claim if result is some(grid) { grid.sizes == sizes }
+
   var strides = List<Size>(), cell_count: Size = 1
-  for size in reverse sizes {
+  for question, size in reverse sizes {
+    invariant cell_count == combinations(sizes[question..])
+    invariant strides.size == sizes.size - question
+    invariant every at, stride in strides { stride == combinations(sizes[sizes.size - at..]) }
+
     strides.push(cell_count)
     cell_count = try Size.of(try cell_count.checked_mul(size))
   }
@@ -24,9 +40,27 @@ pub fn Grid.of(sizes: [AnswerCount]) -> Grid? {
 pub fn Grid.cell(self, positions: [Int]) -> Int {
   require positions.size == @sizes.size
 
+  // The cell exists, and has just those answers.
+  claim if @are_answers(positions) {
+    0 <= result < @cell_count
+      and every question, position in positions { @position(result, question) == position }
+  }
+
   var cell = 0
-  for question, position in positions { cell += position * @strides[question] }
+  for question, position in positions {
+    invariant if @are_answers(positions) { @starts_block(cell, positions[..question]) }
+
+    proof if @are_answers(positions) { narrow_block(self, cell, positions, question) }
+    cell += position * @strides[question]
+  }
+
   cell
+}
+
+// Whether there's a position for each question, and each is that of one of its answers.
+pub spec fn Grid.are_answers(self, positions: [Int]) -> Bool {
+  positions.size == @sizes.size
+    and every question, position in positions { 0 <= position < @sizes[question] }
 }
 
 // Returns the position of the answer that a question has in a cell.
@@ -34,12 +68,24 @@ pub fn Grid.position(self, cell: Int, question: Int) -> Int {
   cell / @strides[question] % @sizes[question]
 }
 
+// No two cells have the same answers.
+pub proof fn cells_differ(grid: Grid, a: Int, b: Int) {
+  require 0 <= a < grid.cell_count, 0 <= b < grid.cell_count
+  require every question in 0..grid.sizes.size {
+    grid.position(a, question) == grid.position(b, question)
+  }
+
+  claim a == b
+
+  same_block(grid, a, b, grid.sizes.size)
+}
+
 test "every cell is a different combination, in order" {
   grid = Grid.of([2, 3, 1, 4]) else panic("it's small")
-  combinations = List.filled_by(24, cell => List.filled_by(4, at => grid.position(cell, at)))
+  listed = List.filled_by(24, cell => List.filled_by(4, at => grid.position(cell, at)))
   expect grid.cell_count == 24
-  expect combinations.is_sorted() and combinations[23] == [1, 2, 0, 3]
-  for cell, positions in combinations { expect grid.cell(positions) == cell }
+  expect listed.is_sorted() and listed[23] == [1, 2, 0, 3]
+  for cell, positions in listed { expect grid.cell(positions) == cell }
 }
 
 expect Grid.of([1 << 30, 1 << 30]) is none
