@@ -13,6 +13,9 @@ pub type Analysis {
   // The tiles' counts add up exactly to the number of responses.
   claim @tiles.sum(tile => tile.count) == @crosstab.responses
 
+  // Each tile has the count of its own cell.
+  claim @tiles.map(tile => tile.count) == @crosstab.counts
+
   // A tile with too small an expected count is never a surprise.
   claim every tile in @tiles {
     if tile.verdict.is_surprise { tile.expected >= @min_expected }
@@ -23,7 +26,7 @@ pub fn Analysis.new(
   accepted: [Relationship],
   min_expected: MinExpected,
 ) -> Analysis {
-  claim result.crosstab.responses == (old crosstab).responses
+  claim identical(result.crosstab, old crosstab)
   claim result.min_expected == min_expected
 
   expected = fit.expected_counts(crosstab.grid, crosstab.counts, accepted)

@@ -1,6 +1,8 @@
 // Counts the responses for every combination of answers.
+part proofs/crosstab
+
 import ./answer { Answer, in_reading_order }
-import ./grid { AnswerCount, Grid }
+import ./grid { AnswerCount, Grid, cells_differ }
 
 // Collects responses, before it's known which answers there are.
 pub type Tally {
@@ -9,9 +11,10 @@ pub type Tally {
   pub readonly responses: Size = 0,
 }
   claim @counts.values().sum() == @responses
+  claim every response, _ in @counts { response.size == @names.size }
 
 pub fn Tally.new(names: [Text]) -> Tally {
-  claim result.responses == 0
+  claim result.names == names and result.responses == 0 and result.counts.is_empty()
 
   Tally { names }
 }
@@ -42,6 +45,29 @@ pub type Crosstab {
   // The counts add up exactly to the number of responses.
   claim @counts.sum() == @responses
 
+  // There's a cell for each combination, and no question lists an answer twice.
+  claim @counts.size == @grid.cell_count and is_grid_for(@grid, @questions)
+
+spec fn is_grid_for(grid: Grid, questions: [Question]) -> Bool {
+  grid.sizes.size == questions.size and every at, question in questions {
+    grid.sizes[at] == question.answers.size and question.answers.all_distinct(answer => answer)
+  }
+}
+
+// Whether `cell` is the one for this response, with the same answer or skip for every question.
+pub spec fn Crosstab.is_cell_of(self, cell: Int, response: [Answer]) -> Bool {
+  has_answers(@questions, @grid, cell, response)
+}
+
+spec fn has_answers(questions: [Question], grid: Grid, cell: Int, response: [Answer]) -> Bool {
+  0 <= cell < grid.cell_count
+    and response.size == questions.size
+    and grid.sizes.size == questions.size
+    and every at, answer in response {
+      questions[at].answers.get(grid.position(cell, at)) == answer
+    }
+}
+
 pub type CrosstabError = no_responses | too_many_combinations
 
 pub CrosstabError is Shown {
@@ -55,6 +81,33 @@ pub CrosstabError is Shown {
 
 pub fn Crosstab.of(tally: Tally) -> Crosstab {
   claim if succeeds { result.responses == tally.responses }
+  claim if succeeds {
+    result.questions.map(question => question.name) == tally.names
+  }
+
+  // A question's categories are answers that someone gave, or a skip if someone skipped it.
+  claim if succeeds {
+    every at, question in result.questions {
+      every answer in question.answers {
+        any response, _ in tally.counts { response[at] == answer }
+      }
+    }
+  }
+
+  // Every response has a cell, and each cell counts just the responses that have its answers.
+  claim if succeeds {
+    every response, _ in tally.counts {
+      any cell in 0..result.counts.size { result.is_cell_of(cell, response) }
+    }
+  }
+
+  claim if succeeds {
+    every cell, count in result.counts {
+      every response: List<Answer> {
+        if result.is_cell_of(cell, response) { count == (tally.counts.get(response) else 0) }
+      }
+    }
+  }
 
   if tally.responses == 0 { fail CrosstabError.no_responses }
   questions = List.filled_by(tally.names.size, at => question_at(tally, at))
@@ -62,11 +115,38 @@ pub fn Crosstab.of(tally: Tally) -> Crosstab {
     else fail CrosstabError.too_many_combinations
 
   positions = questions.map(question => positions_of(question.answers))
+  prove is_grid_for(grid, questions)
   var counts = List.filled(grid.cell_count, Size(0))
   for response, count in tally.counts {
     invariant counts.sum() + _rest.entry_list().sum(entry => entry.value) == tally.responses
+    invariant counts.size == grid.cell_count
+    invariant every done, _ in tally.counts {
+      _rest.has(done) or any each in 0..counts.size { has_answers(questions, grid, each, done) }
+    }
 
-    cell = grid.cell(List.filled_by(response.size, at => positions[at][response[at]]))
+    invariant every each, total in counts {
+      every other: List<Answer> {
+        if has_answers(questions, grid, each, other) {
+          total == if _rest.has(other) { 0 } else { tally.counts.get(other) else 0 }
+        }
+      }
+    }
+
+    places = List.filled_by(response.size, at => positions[at][response[at]])
+    prove every at, place in places { questions[at].answers.get(place) == response[at] }
+    prove grid.are_answers(places)
+    cell = grid.cell(places)
+    prove has_answers(questions, grid, cell, response)
+    prove every each in 0..counts.size {
+      if has_answers(questions, grid, each, response) { each == cell }
+    } by {
+      one_cell(questions, grid, each, cell, response)
+    }
+
+    prove every other: List<Answer> {
+      if has_answers(questions, grid, cell, other) { other == response }
+    }
+
     counts[cell] += count
   }
 
@@ -75,17 +155,39 @@ pub fn Crosstab.of(tally: Tally) -> Crosstab {
 
 // Returns the answer that a question has in a cell.
 pub fn Crosstab.answer(self, cell: Int, question: Int) -> read Answer {
+  claim every response: List<Answer> {
+    if @is_cell_of(cell, response) { response.get(question) == result }
+  }
+
   @questions[question].answers[@grid.position(cell, question)]
 }
 
 fn question_at(tally: Tally, at: Int) -> Question {
+  proved require 0 <= at < tally.names.size
+
+  // It lists only answers that occur, and none twice.
+  claim result.name == tally.names[at] and result.answers.all_distinct(answer => answer)
+  claim every answer in result.answers {
+    any response, _ in tally.counts { response[at] == answer }
+  }
+
   var seen = Set<Answer>()
   for response, _ in tally.counts { seen.add(response[at]) }
   Question { name: tally.names[at], answers: in_reading_order(seen.keys()) }
 }
 
 fn positions_of(answers: [Answer]) -> Map<Answer, Int> {
+  claim every answer, position in result { answers.get(position) == answer }
+
   var positions = Map<Answer, Int>()
   for position, answer in answers { positions[answer] = position }
   positions
+}
+
+// No response has two cells.
+pub proof fn cell_is_unique(crosstab: Crosstab, a: Int, b: Int, response: [Answer]) {
+  require crosstab.is_cell_of(a, response), crosstab.is_cell_of(b, response)
+  claim a == b
+
+  one_cell(crosstab.questions, crosstab.grid, a, b, response)
 }
