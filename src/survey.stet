@@ -61,7 +61,7 @@ pub fn read(text: Str, columns: [Column], skip_codes: [Text]) -> Tally {
 // gives a header with every column in it.
 fn separator_for(text: Str, columns: [Column]) -> csv.Separator {
   guess = csv.guess_separator(text)
-  candidates: List<csv.Separator> = [guess, ',', ';', '\t']
+  candidates: List<csv.Separator> = [guess, ',', ';', '\t', '|']
   for separator in candidates {
     var reader = csv.reader(text, separator)
     _ = reader.next() catch _ { continue }  // A quoted name is malformed with a wrong separator.

@@ -8,7 +8,7 @@ fn rows_of(tally: Tally) -> List<Text> {
 }
 
 test "a response that skips everything still counts, and a blank line doesn't" {
-  separator = each(",", ";", "\t")
+  separator = each(",", ";", "\t", "|")
   text = "\u{feff}a,b\r\nx,y\r\n,\r\n\r\n ,\"\"\r\nx,".replace(",", separator)
   expect rows_of(read(text, both, [])) == ["x y: 1", "- -: 2", "x -: 1"]
 }
@@ -43,7 +43,8 @@ test "damaged input is refused, and no row is left out" {
   expect read("a,b\n1,\"2\n", both, []) fails csv.ParseError { kind: :unclosed_quote, .. }
 }
 
-test "commas in a question don't hide that the file has semicolons" {
+test "commas in a question don't hide the file's separator" {
   columns: List<Column> = [Column { name: "age" }, Column { name: "pay, gross, a year" }]
-  expect rows_of(read("age;pay, gross, a year\n3;10,5\n3;10,5\n", columns, [])) == ["3 10,5: 2"]
+  text = "age;pay, gross, a year\n3;10,5\n3;10,5\n".replace(";", each(";", "\t", "|"))
+  expect rows_of(read(text, columns, [])) == ["3 10,5: 2"]
 }
