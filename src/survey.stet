@@ -35,26 +35,101 @@ pub fn normalized(text: Str) -> Text {
 
 // Counts every row. A cell is a skip if it's blank, or one of `skip_codes`.
 pub fn read(text: Str, columns: [Column], skip_codes: [Text]) -> Tally {
+  // Each row below the header is one response.
+  claim if succeeds {
+    result.responses == cells_in(text, separator_for(text, columns)).size - 1
+  }
+
+  // A response is counted as often as there are rows that give it.
+  claim if succeeds
+      and csv.rows(text, separator_for(text, columns)) returns rows
+      and Form(rows[0], columns, skip_codes) returns form {
+    result.names == form.names and is_tally_of(result, form, rows[1..])
+  }
+
   // The header is checked here, and not by the reader, since columns that aren't counted may share
   // a name.
-  var reader = csv.reader(text, separator_for(text, columns))
+  separator = separator_for(text, columns)
+  var reader = csv.reader(text, separator)
   if not reader.next() { fail SurveyError.no_header }
-  header = reader.row.map(name => normalized(name))
-  places = columns.map(column => place_in(header, column.name))
-  codes = skip_codes.map(code => normalized(code))
+  form = Form(reader.row, columns, skip_codes)
+  width = reader.row.size
+  spec header = reader.row
+  spec table = cells_in(text, separator)
+  prove if csv.rows(text, separator) returns rows { rows[0] == header }
 
-  var tally = Tally(places.map(place => header[place]))
+  var tally = Tally(form.names)
   while reader.next() {
-    if reader.row.size != header.size {
-      fail SurveyError.wrong_cell_count(reader.line, reader.row.size, header.size)
+    invariant reader.separator_byte() == separator and not reader.is_exact()
+    invariant tally.responses + 1 <= table.size
+      and csv.table_of(reader.remaining(), separator) == table[tally.responses + 1..]
+    invariant if csv.rows(text, separator) returns rows {
+      is_tally_of(tally, form, rows[1..tally.responses + 1])
     }
 
-    tally.add(List.filled_by(columns.size, at => {
-      answer_in(normalized(reader.row[places[at]]), columns[at], codes)
-    }))
+    prove if csv.rows(text, separator) returns rows { rows[tally.responses + 1] == reader.row }
+    if reader.row.size != width {
+      fail SurveyError.wrong_cell_count(reader.line, reader.row.size, width)
+    }
+
+    tally.add(form.response_in(reader.row))
   }
 
   tally
+}
+
+// The rows of cells in a text, as the csv library defines them.
+spec fn cells_in(text: Str, separator: u8) -> List<List<List<u8>>> {
+  csv.table_of(csv.without_bom(text, true), separator)
+}
+
+spec fn is_tally_of(tally: Tally, form: Form, rows: [List<Text>]) -> Bool {
+  every response: List<Answer> {
+    (tally.counts.get(response) else 0) == rows.count(row => form.response_in(row) == response)
+  }
+}
+
+// How to read a row, given the header.
+data Form { columns: List<Column>, names: List<Text>, places: List<Int>, skip_codes: List<Text> }
+
+fn Form.new(header_row: [Text], columns: [Column], skip_codes: [Text]) -> Form {
+  // Each column is read from below its own name.
+  claim if succeeds {
+    result.columns == columns
+      and result.places.size == columns.size
+      and result.names.size == columns.size
+      and every at, place in result.places {
+        result.names[at] == normalized(columns[at].name)
+          and result.names[at] == normalized(header_row[place])
+      }
+  }
+
+  claim if succeeds {
+    result.skip_codes.size == skip_codes.size
+      and every at, code in skip_codes { result.skip_codes[at] == normalized(code) }
+  }
+
+  header = header_row.map(name => normalized(name))
+  places = columns.map(column => place_in(header, column.name))
+  Form {
+    columns,
+    names: places.map(place => header[place]),
+    places,
+    skip_codes: skip_codes.map(code => normalized(code)),
+  }
+}
+
+fn Form.response_in(self, row: [Text]) -> List<Answer> {
+  // Each answer comes from its own column's cell.
+  claim result.size == @columns.size
+  claim every at, answer in result {
+    answer == answer_in(normalized(row[@places[at]]), @columns[at], @skip_codes)
+  }
+
+  List.filled_by(
+    @columns.size,
+    at => answer_in(normalized(row[@places[at]]), @columns[at], @skip_codes),
+  )
 }
 
 // Questions often have commas in them, which can mislead a guess. So this prefers a separator that
@@ -73,6 +148,12 @@ fn separator_for(text: Str, columns: [Column]) -> csv.Separator {
 }
 
 fn place_in(header: [Text], name: Str) -> Int {
+  // It's the only column that has this name.
+  claim if succeeds {
+    0 <= result < header.size
+      and every at, each in header { (each == normalized(name)) == (at == result) }
+  }
+
   wanted = normalized(name)
   if header.count(each => each == wanted) > 1 { fail SurveyError.repeated_column(name) }
   header.find(wanted) else fail SurveyError.unknown_column(name, header)
@@ -81,6 +162,11 @@ fn place_in(header: [Text], name: Str) -> Int {
 fn answer_in(take cell: Text, column: Column, skip_codes: [Text]) -> Answer {
   // A skip is never taken for an answer, nor an answer for a skip.
   claim (result is :skipped) == ((old cell).is_empty() or skip_codes.has(old cell))
+
+  // An answer keeps its spelling, unless all that matters is that it was given.
+  claim if result is :given(text) {
+    text == if column.only_whether { "answered" } else { old cell }
+  }
 
   if cell.is_empty() or skip_codes.has(cell) { return :skipped }
   if column.only_whether { :given("answered") } else { :given(cell) }
