@@ -4,11 +4,13 @@ import ./grid { Grid }
 // The positions of some questions that may depend on each other in any way.
 pub type Relationship = List<Int>
 
-// The fit is done when each total is within this many responses of the observed one. Most fits meet
-// the tight limit in a few rounds. But empty cells can force an expected count toward zero, and
-// then ten times the rounds give only one more digit.
+// Most fits end in a few rounds. But empty cells can force an expected count toward zero, and then
+// ten times the rounds give only one more digit. A fit that takes this many is creeping like that.
+const creeping_rounds = 1000
+
+// The fit is done when each total is within this many responses of the observed one.
 fn tolerance_after(rounds: Int) -> F64 {
-  if rounds < 1000 { 1e-8 } else { 1e-3 }
+  if rounds < creeping_rounds { 1e-8 } else { 1e-3 }
 }
 
 // Returns the expected count of each cell. These have the observed totals for each relationship and
@@ -19,13 +21,47 @@ pub fn expected_counts(grid: Grid, counts: [Size], accepted: [Relationship]) -> 
   observed = counts.map(count => F64(count))
   margins = with_single_questions(accepted, grid.sizes.size)
     .map(relationship => Margin(grid, relationship, observed))
-  var expected = List.filled(grid.cell_count, 1.0), rounds = 0
+  var expected = List.filled(grid.cell_count, 1.0), earlier = List<F64>(), rounds = 0
   while not margins.all(margin => margin.is_met_by(expected, tolerance_after(rounds))) {
-    for margin in margins { margin.rescale(edit expected) }
+    if rounds < creeping_rounds {
+      for margin in margins { margin.rescale(edit expected) }
+    } else {
+      next = hastened_round(margins, if earlier.is_empty() { expected } else { earlier }, expected)
+      earlier = replace(edit expected, next)
+    }
+
     rounds += 1
   }
 
   expected
+}
+
+// Repeats the last round's change before rescaling, so that a creeping fit gathers speed. That
+// change only scaled whole groups of cells, so repeating it assumes no other relationship.
+fn hastened_round(margins: [Margin], earlier: [F64], expected: [F64]) -> List<F64> {
+  guess = List.filled_by(expected.size, cell => {
+    if expected[cell] == 0.0 { 0.0 } else { expected[cell] * (expected[cell] / earlier[cell]) }
+  })
+
+  next = rescaled_both_ways(margins, guess)
+
+  // If rescaling pulled against the way that the fit is moving, the guess went too far.
+  var pull = 0.0
+  for cell, value in next {
+    if value != 0.0 {
+      pull += (value - guess[cell]) * (value - expected[cell]) / value
+    }
+  }
+
+  if pull > 0.0 { next } else { rescaled_both_ways(margins, expected) }
+}
+
+// Going through the margins in just one order can make repeated changes spiral, and never settle.
+fn rescaled_both_ways(margins: [Margin], expected: [F64]) -> List<F64> {
+  var rescaled = copy expected
+  for margin in margins { margin.rescale(edit rescaled) }
+  for margin in reverse margins { margin.rescale(edit rescaled) }
+  rescaled
 }
 
 // Adds a relationship for each question that's in none, so that its own totals are kept.

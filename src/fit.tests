@@ -22,6 +22,15 @@ fn total_like(cell: Int, questions: [Int], values: [F64]) -> F64 {
   total
 }
 
+// Whether the first and last questions have one odds ratio, whatever the answer to the middle one.
+fn has_one_odds_ratio(expected: [F64]) -> Bool {
+  ratios = [0, 2, 4].map(at => {
+    expected[at] * expected[at + 7] / (expected[at + 1] * expected[at + 6])
+  })
+
+  ratios.all(ratio => are_close(ratio / ratios[0], 1.0))
+}
+
 test "models that have a formula agree with it" (drawn: [SmallCount; 12]) {
   counts = drawn.map(count => Size(count))
   observed = counts.map(count => F64(count))
@@ -52,12 +61,7 @@ test "accepting every pair keeps each pair's totals, and adds nothing" (
     }
   }
 
-  // The first and last questions have one odds ratio, whatever the answer to the middle one.
-  ratios = [0, 2, 4].map(at => {
-    expected[at] * expected[at + 7] / (expected[at + 1] * expected[at + 6])
-  })
-
-  expect ratios.all(ratio => are_close(ratio / ratios[0], 1.0))
+  expect has_one_odds_ratio(expected)
 }
 
 test "Berkeley's admissions have the deviance that textbooks give" {
@@ -76,7 +80,7 @@ test "Berkeley's admissions have the deviance that textbooks give" {
 
 test "a fit ends even when it can only creep toward zero" {
   // With opposite corners empty, only the observed table has these totals for every pair.
-  scale = each(1, 100)
+  scale = each(1, 100, 1_000_000)
   counts = [0, 3, 5, 7, 2, 9, 4, 0].map(count => Size(count * scale))
   for cell, expected in fit([2, 2, 2], counts, every_pair) {
     expect (expected - F64(counts[cell])).abs() < 0.005
@@ -93,4 +97,42 @@ test "a sparse table keeps each pair's totals" (drawn: [SmallCount; 12], is_empt
       expect expected[cell] > 0.0 or (expected[cell] == 0.0 and counts[cell] == 0)
     }
   }
+}
+
+test "a creeping fit doesn't relate a question that's in no relationship" {
+  // The first three questions have opposite corners empty, and the last goes with the first.
+  pairs: List<(Size, Size)> = [
+    (0, 0),
+    (900, 10),
+    (70, 3),
+    (5000, 1),
+    (2, 800),
+    (0, 6000),
+    (40, 300),
+    (0, 0),
+  ]
+  counts = pairs.flat_map(((first, second)) => [first, second])
+  first_share = F64(pairs.sum(pair => pair.0)) / F64(counts.sum())
+  expected = fit([2, 2, 2, 2], counts, every_pair)
+  for at, (first, second) in pairs {
+    expect (expected[2 * at] - F64(first + second) * first_share).abs() < 0.005
+    expect (expected[2 * at + 1] - F64(first + second) * (1.0 - first_share)).abs() < 0.005
+  }
+}
+
+test "a lopsided table keeps each pair's totals, and adds nothing" (drawn: [PositiveCount; 12]) {
+  // Opposite corners are nearly empty, which slows a fit almost as much as empty ones do.
+  counts = List.filled_by(12, cell => {
+    Size(drawn[cell] * if cell is 0 | 9 | 11 { 1 } else { 10_000 })
+  })
+
+  expected = fit([2, 3, 2], counts, every_pair)
+  for pair in every_pair {
+    for cell in 0..12 {
+      observed_total = total_like(cell, pair, counts.map(count => F64(count)))
+      expect (total_like(cell, pair, expected) - observed_total).abs() <= 0.001
+    }
+  }
+
+  expect has_one_odds_ratio(expected)
 }

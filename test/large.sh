@@ -19,3 +19,16 @@ set -- in.csv -q a -q b -q c -q d -q e --accept a,b --accept b,c --accept c,a
 "$PROGRAM" "$@" > out.svg
 [ "$(grep -c '^<g><title>' out.svg)" = 100000 ]
 grep -q '1,000,000 responses by a, e, ' out.svg
+
+# Nobody answers a, b and c all alike, so the fit can only creep toward zero in 2,000 of the tiles.
+# With plain rounds alone, this takes over five minutes.
+awk 'BEGIN {
+  srand(1)
+  print "a,b,c,d,e,f"
+  for (row = 0; row < 100000; row++) {
+    bits = 1 + int(rand() * 6)
+    print int(bits / 4) "," int(bits / 2) % 2 "," bits % 2 "," int(rand() * 10) "," int(rand() * 10) "," int(rand() * 10)
+  }
+}' > in.csv
+timeout 60 "$PROGRAM" "$@" -q f --table > tiles.csv
+[ "$(grep -cE '^(0,0,0|1,1,1),.,.,.,0,0.00,,not_judged$' tiles.csv)" = 2000 ]
