@@ -26,8 +26,9 @@ pub fn Analysis.new(
   accepted: [Relationship],
   min_expected: MinExpected,
 ) -> Analysis {
-  claim identical(result.crosstab, old crosstab)
-  claim result.min_expected == min_expected
+  claim terminates
+  claim if succeeds { identical(result.crosstab, old crosstab) }
+  claim if succeeds { result.min_expected == min_expected }
 
   expected = fit.expected_counts(crosstab.grid, crosstab.counts, accepted)
   tiles = surprise.judge(crosstab.counts, expected, min_expected)

@@ -8,6 +8,19 @@ pub type Relationship = List<Int>
 // ten times the rounds give only one more digit. A fit that takes this many is creeping like that.
 const creeping_rounds = 1000
 
+// Nothing promises that a fit in floating point will settle, so it's given up after this many. Of
+// 20,000 random sparse and lopsided tables, none with under 20 million responses took a tenth of
+// it.
+const max_rounds = 1_000_000
+
+pub type Unsettled {}
+
+pub Unsettled is Shown {
+  fn text(self) -> LogLine {
+    "the expected counts don't settle. Try accepting fewer relationships"
+  }
+}
+
 // The fit is done when each total is within this many responses of the observed one.
 fn tolerance_after(rounds: Int) -> F64 {
   if rounds < creeping_rounds { 1e-8 } else { 1e-3 }
@@ -18,22 +31,40 @@ fn tolerance_after(rounds: Int) -> F64 {
 pub fn expected_counts(grid: Grid, counts: [Size], accepted: [Relationship]) -> List<F64> {
   require counts.size == grid.cell_count
 
+  claim terminates
+
+  settle(margins_for(grid, counts, accepted), grid.cell_count, max_rounds)
+}
+
+fn margins_for(grid: Grid, counts: [Size], accepted: [Relationship]) -> List<Margin> {
   observed = counts.map(count => F64(count))
-  margins = with_single_questions(accepted, grid.sizes.size)
+  with_single_questions(accepted, grid.sizes.size)
     .map(relationship => Margin(grid, relationship, observed))
-  var expected = List.filled(grid.cell_count, 1.0), earlier = List<F64>(), rounds = 0
-  while not margins.all(margin => margin.is_met_by(expected, tolerance_after(rounds))) {
+}
+
+fn settle(margins: [Margin], cell_count: Size, round_limit: Int) -> List<F64> {
+  // A fit that hasn't met the totals is never passed off as one that has.
+  claim if succeeds {
+    every margin in margins {
+      margin.is_met_by(result, 1e-8) or margin.is_met_by(result, 1e-3)
+    }
+  }
+
+  var expected = List.filled(cell_count, 1.0), earlier = List<F64>()
+  for rounds in 0..round_limit {
+    if margins.all(margin => margin.is_met_by(expected, tolerance_after(rounds))) {
+      return expected
+    }
+
     if rounds < creeping_rounds {
       for margin in margins { margin.rescale(edit expected) }
     } else {
       next = hastened_round(margins, if earlier.is_empty() { expected } else { earlier }, expected)
       earlier = replace(edit expected, next)
     }
-
-    rounds += 1
   }
 
-  expected
+  fail Unsettled {}
 }
 
 // Repeats the last round's change before rescaling, so that a creeping fit gathers speed. That

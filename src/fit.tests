@@ -1,3 +1,4 @@
+import random
 import ./grid { AnswerCount }
 
 const every_pair: List<Relationship> = [[0, 1], [0, 2], [1, 2]]
@@ -135,4 +136,18 @@ test "a lopsided table keeps each pair's totals, and adds nothing" (drawn: [Posi
   }
 
   expect has_one_odds_ratio(expected)
+}
+
+test "a fit that runs out of rounds is refused" {
+  grid = Grid.of([2, 2, 2]) else panic("it's small")
+  margins = margins_for(grid, [0, 300, 500, 700, 200, 900, 400, 0], every_pair)
+  expect settle(margins, grid.cell_count, round_limit: 1010) fails Unsettled {}
+}
+
+test "sparse and lopsided tables settle far inside the limit" (seed: u64) {
+  var rng = random.new(seed)
+  grid = Grid.of([2, 3, 2, 2]) else panic("it's small")
+  counts = List.filled_by(24, _ => Size(rng.below([1, 1, 3, 10_000][rng.below(4)])))
+  margins = margins_for(grid, counts, every_pair + [[0, 3], [1, 3], [2, 3]])
+  expect settle(margins, grid.cell_count, round_limit: max_rounds / 50) succeeds
 }
