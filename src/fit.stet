@@ -97,6 +97,11 @@ fn rescaled_both_ways(margins: [Margin], expected: [F64]) -> List<F64> {
 
 // Adds a relationship for each question that's in none, so that its own totals are kept.
 fn with_single_questions(accepted: [Relationship], question_count: Int) -> List<Relationship> {
+  // Every relationship is kept, every question is in one, and what's added relates nothing.
+  claim accepted.is_prefix_of(result)
+  claim every question in 0..question_count { result.any(each => each.has(question)) }
+  claim every added in result[accepted.size..] { added.size == 1 }
+
   var relationships = copy accepted
   for question in 0..question_count {
     if not accepted.any(each => each.has(question)) { relationships.push([question]) }
@@ -109,6 +114,15 @@ fn with_single_questions(accepted: [Relationship], question_count: Int) -> List<
 type Margin { group_of_cell: List<Int>, targets: List<F64> }
 
 fn Margin.new(grid: Grid, relationship: Relationship, observed: [F64]) -> Margin {
+  // Two cells are in one group exactly when they answer the relationship's questions alike.
+  claim result.group_of_cell.size == grid.cell_count
+  claim every a, group in result.group_of_cell {
+    every b, other in result.group_of_cell {
+      (group == other)
+        == relationship.all(question => grid.position(a, question) == grid.position(b, question))
+    }
+  }
+
   groups = Grid.of(relationship.map(question => grid.sizes[question]))
     else panic("some of the questions have no more combinations than all of them")
   group_of_cell = List.filled_by(grid.cell_count, cell => {
