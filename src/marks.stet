@@ -27,6 +27,12 @@ claim every verdict: Verdict {
   (shade_for(verdict) is :gray | :white) == not verdict.is_surprise
 }
 
+// Blue is for more than expected, and a dark shade is for far more or far fewer.
+claim every verdict: Verdict {
+  (shade_for(verdict) is :dark_blue | :light_blue) == (verdict is :far_more | :more)
+    and (shade_for(verdict) is :dark_blue | :dark_orange) == (verdict is :far_more | :far_fewer)
+}
+
 pub type Mark = box(Shade) | marker(Shade)
 
 pub fn mark_for(tile: Tile) -> Mark {

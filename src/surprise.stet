@@ -48,6 +48,8 @@ pub fn Tile.residual(self) -> F64? {
 
 fn verdict_for(deviations: F64) -> Verdict {
   claim result.is_surprise == (deviations.abs() >= 2.0)
+  claim (result is :more | :far_more) == (deviations >= 2.0)
+  claim (result is :far_more | :far_fewer) == (deviations.abs() >= 4.0)
 
   if deviations >= strong_residual { return :far_more }
   if deviations >= mild_residual { return :more }
