@@ -8,6 +8,7 @@ import os
 import random
 import subprocess
 
+import model
 import svg
 
 # In the order in which they're drawn.
@@ -31,35 +32,12 @@ def draw(names, rows, options):
     return svg.Picture(subprocess.check_output([os.environ["PROGRAM"], "in.csv"] + questions + options))
 
 
-def residual(count, expected):
-    return (count - expected) / math.sqrt(expected)
-
-
-def verdict(count, expected):
-    if round(expected, 6) < 5:
-        return "not_judged"
-    strength = abs(residual(count, expected))
-    if strength < 2:
-        return "as_expected"
-    return ("far_" if strength >= 4 else "") + ("more" if count > expected else "fewer")
-
-
-def strongest_surprise(counts, expected):
-    """Of equals, returns the one that's first in the table."""
-    strengths = {
-        cell: abs(residual(counts[cell], expected[cell]))
-        for cell in sorted(expected, key=lambda cell: [CHOICES.index(answer) for answer in cell])
-        if verdict(counts[cell], expected[cell]) not in ("as_expected", "not_judged")
-    }
-    return next((cell for cell in strengths if math.isclose(strengths[cell], max(strengths.values()))), None)
-
-
 def check_marks(tiles, counts, expected):
     """Each combination has one mark, whose kind, color and area are right."""
     scales = []
     for cell, tile in tiles.items():
         mark, count = tile.mark.attributes, counts[cell]
-        fill, ring, words, _ = SHADES[verdict(count, expected[cell])]
+        fill, ring, words, _ = SHADES[model.verdict(count, expected[cell])]
         assert tile.verdict == words, tile
         assert tile.numbers.startswith(f"{count:,} response"), tile
         if count == 0:
@@ -189,10 +167,10 @@ def check(names, rows):
     counts = collections.Counter(answers)
     groups = collections.Counter(row[:-1] for row in answers)
     lasts = collections.Counter(row[-1] for row in answers)
-    cells = set(itertools.product(*map(set, zip(*answers))))
+    cells = model.cells(answers, key=CHOICES.index)
     expected = {cell: groups[cell[:-1]] * lasts[cell[-1]] / len(rows) for cell in cells}
     tiles = {tuple(tile.answers[name] for name in names): tile for tile in picture.tiles}
-    assert set(tiles) == cells and len(picture.tiles) == len(cells)
+    assert set(tiles) == set(cells) and len(picture.tiles) == len(cells)
 
     order = list(picture.tiles[0].answers)
     check_marks(tiles, counts, expected)
@@ -200,7 +178,7 @@ def check(names, rows):
     check_nothing_is_hidden(picture)
     check_splits(picture.tiles, order)
     check_labels(picture, order)
-    check_outline(picture, tiles.get(strongest_surprise(counts, expected)))
+    check_outline(picture, tiles.get(model.strongest_surprise(counts, expected)))
     check_legend(picture)
 
 

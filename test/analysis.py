@@ -1,0 +1,89 @@
+#!/usr/bin/env python3
+"""Runs random surveys and options through the built program, and compares it with model.py."""
+import collections
+import csv
+import itertools
+import os
+import random
+import subprocess
+
+import model
+import svg
+
+NAMES = ["age", "form", "income", "language", "region"]
+SKIPS = ["", " ", "NA", " 99"]
+
+
+def random_rows(rng, has_empty_cells):
+    """Returns rows with a cell for each of NAMES. Some questions have one answer, or no skip."""
+    choices = [rng.sample(["", "no", "skipped", "yes"], rng.choice([1, 2, 2, 3])) for _ in NAMES]
+    repeats = [1, 2, 5, 9, 30] + ([0] * 5 if has_empty_cells else [])
+    rows = [cell for cell in itertools.product(*choices) for _ in range(rng.choice(repeats))]
+    rows.append(tuple(answers[0] for answers in choices))
+    rng.shuffle(rows)
+    return rows
+
+
+def write(rng, rows):
+    """Saves the rows with their columns in any order, and their skips spelled in any way."""
+    columns = rng.sample(range(len(NAMES)), len(NAMES))
+    with open("in.csv", "w", newline="", encoding="utf-8") as file:
+        out = csv.writer(file, delimiter=rng.choice(",;\t|"))
+        out.writerow(NAMES[at] for at in columns)
+        out.writerows([row[at] or rng.choice(SKIPS) for at in columns] for row in rows)
+
+
+def run(options):
+    command = [os.environ["PROGRAM"], "in.csv", "--skip-code", "NA", "--skip-code", "99"]
+    return subprocess.check_output(command + options).decode()
+
+
+def rounds_to(text, value):
+    return abs(float(text) - value) <= 0.005 + 1e-6
+
+
+def check_table(options, names, counts, expected, minimum):
+    header, *rows = csv.reader(run(options + ["--table"]).splitlines())
+    assert header == names + ["count", "expected", "residual", "verdict"], options
+    assert [tuple(row[:-4]) for row in rows] == list(expected), options
+    for row, (cell, value) in zip(rows, expected.items()):
+        count, listed, residual, verdict = row[-4:]
+        assert int(count) == counts[cell] and rounds_to(listed, value), (options, row, value)
+        assert verdict == model.verdict(counts[cell], value, minimum), (options, row)
+        if verdict == "not_judged":
+            assert residual == "", (options, row)
+        else:
+            assert rounds_to(residual, model.residual(counts[cell], value)), (options, row)
+
+
+def check_order(options, names):
+    picture = svg.Picture(run(options))
+    assert all(list(tile.answers) == names for tile in picture.tiles), (options, names)
+    assert f"responses by {', '.join(names[:-1])} and {names[-1]} " in picture.heading, picture.heading
+
+
+def check(rng):
+    asked = rng.sample(range(len(NAMES)), rng.randint(2, 5))
+    names = [NAMES[at] for at in asked]
+    whether = [at for at in asked if rng.random() < 0.2]
+    accepted = [rng.sample(range(len(asked)), rng.randint(1, min(3, len(asked)))) for _ in range(rng.randint(0, 4))]
+    minimum = rng.choice([1, 5, 12.5])
+    options = [f"--{'whether' if at in whether else 'question'}={NAMES[at]}" for at in asked]
+    options += [f"--accept={','.join(names[at] for at in group)}" for group in accepted]
+    options += [f"--min-expected={minimum}"]
+
+    # With three relationships, empty cells can make a fit creep, and the model would be too slow.
+    # src/fit.tests has those tables.
+    rows = random_rows(rng, has_empty_cells=len(accepted) < 3)
+    write(rng, rows)
+    responses = [tuple("answered" if row[at] and at in whether else row[at] for at in asked) for row in rows]
+    counts = collections.Counter(responses)
+    expected = model.fit(model.cells(responses, key=lambda answer: (answer == "", answer)), counts, accepted)
+
+    check_table(options, names, counts, expected, minimum)
+    check_order(options, [names[at] for at in model.best_order(counts, expected, minimum)])
+    check_order(options + ["--keep-order"], names)
+
+
+for seed in range(300):
+    check(random.Random(seed))

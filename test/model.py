@@ -1,0 +1,79 @@
+"""A slow, plain version of the analysis, written from NOTES.md. A cell is a tuple of answers."""
+import collections
+import itertools
+import math
+
+
+def cells(responses, key):
+    """Returns every combination of the answers that occur, in the order of the table."""
+    return list(itertools.product(*(sorted(set(answers), key=key) for answers in zip(*responses))))
+
+
+def part(cell, questions):
+    return tuple(cell[question] for question in questions)
+
+
+def totals(values, questions):
+    sums = collections.Counter()
+    for cell, value in values.items():
+        sums[part(cell, questions)] += value
+    return sums
+
+
+def fit(all_cells, counts, accepted):
+    """Scales an even table to the totals of each question and relationship, until none is off."""
+    targets = [(group, totals(counts, group)) for group in accepted + [[at] for at in range(len(all_cells[0]))]]
+    expected = dict.fromkeys(all_cells, 1.0)
+    for _ in range(1000):
+        largest_miss = 0
+        for group, target in targets:
+            found = totals(expected, group)
+            largest_miss = max(largest_miss, *(abs(found[key] - target[key]) for key in found))
+            for cell, value in expected.items():
+                expected[cell] = value and value * target[part(cell, group)] / found[part(cell, group)]
+        if largest_miss < 1e-9:
+            return {cell: round(value, 6) for cell, value in expected.items()}
+    raise AssertionError("the model's fit is too slow for this table")
+
+
+def residual(count, expected):
+    return (count - expected) / math.sqrt(expected)
+
+
+def verdict(count, expected, minimum=5):
+    if round(expected, 6) < minimum:
+        return "not_judged"
+    strength = abs(residual(count, expected))
+    if strength < 2:
+        return "as_expected"
+    return ("far_" if strength >= 4 else "") + ("more" if count > expected else "fewer")
+
+
+def strongest_surprise(counts, expected, minimum=5):
+    """Of equals, returns the one that's first in `expected`."""
+    strengths = {
+        cell: abs(residual(counts[cell], value))
+        for cell, value in expected.items()
+        if verdict(counts[cell], value, minimum) not in ("as_expected", "not_judged")
+    }
+    top = max(strengths.values(), default=None)
+    return next((cell for cell in strengths if math.isclose(strengths[cell], top, rel_tol=1e-6)), None)
+
+
+def best_order(counts, expected, minimum):
+    """Tries every order of the questions that have more than one answer."""
+    questions = list(range(len(next(iter(expected)))))
+    target = strongest_surprise(counts, expected, minimum)
+    if target is None:
+        return questions
+    direction = 1 if counts[target] > expected[target] else -1
+
+    def block_score(group):
+        block = part(target, group)
+        return round(1000 * direction * residual(totals(counts, group)[block], totals(expected, group)[block]))
+
+    def score(order):
+        return sum(block_score(order[: depth + 1]) for depth in range(len(order)))
+
+    dividing = [question for question in questions if len(totals(counts, [question])) > 1]
+    return list(max(itertools.permutations(dividing), key=score)) + [at for at in questions if at not in dividing]
