@@ -5,6 +5,7 @@ import csv
 import itertools
 import os
 import random
+import re
 import subprocess
 
 import model
@@ -56,10 +57,30 @@ def check_table(options, names, counts, expected, minimum):
             assert rounds_to(residual, model.residual(counts[cell], value)), (options, row)
 
 
-def check_order(options, names):
-    picture = svg.Picture(run(options))
-    assert all(list(tile.answers) == names for tile in picture.tiles), (options, names)
-    assert f"responses by {', '.join(names[:-1])} and {names[-1]} " in picture.heading, picture.heading
+def in_words(names):
+    return f"{', '.join(names[:-1])} and {names[-1]}"
+
+
+def check_order(picture, names):
+    assert all(list(tile.answers) == names for tile in picture.tiles), (picture.heading, names)
+    assert f"responses by {in_words(names)} Expected" in picture.heading, (picture.heading, names)
+
+
+def check_assumptions(picture, groups):
+    related = "; ".join(in_words(group) for group in groups if len(group) > 1)
+    wanted = f"and for nothing else: {related}." if related else "the questions are unrelated."
+    assert wanted in picture.heading, (picture.heading, groups)
+
+
+def check_tooltips(picture, names, counts, expected, minimum):
+    for tile in picture.tiles:
+        cell = tuple(tile.answers[name].replace("(skipped)", "") for name in names)
+        numbers = re.fullmatch(r"(\S+) responses?, (\S+) expected(?:, residual (\S+))?", tile.numbers)
+        assert numbers[1] == f"{counts[cell]:,}" and rounds_to(numbers[2], expected[cell]), tile
+        if expected[cell] < minimum:
+            assert numbers[3] is None, tile
+        else:
+            assert rounds_to(numbers[3], model.residual(counts[cell], expected[cell])), tile
 
 
 def check(rng):
@@ -81,8 +102,11 @@ def check(rng):
     expected = model.fit(model.cells(responses, key=lambda answer: (answer == "", answer)), counts, accepted)
 
     check_table(options, names, counts, expected, minimum)
-    check_order(options, [names[at] for at in model.best_order(counts, expected, minimum)])
-    check_order(options + ["--keep-order"], names)
+    picture = svg.Picture(run(options))
+    check_order(picture, [names[at] for at in model.best_order(counts, expected, minimum)])
+    check_order(svg.Picture(run(options + ["--keep-order"])), names)
+    check_assumptions(picture, [[names[at] for at in group] for group in accepted])
+    check_tooltips(picture, names, counts, expected, minimum)
 
 
 for seed in range(300):

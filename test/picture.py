@@ -61,10 +61,12 @@ def check_printed_counts(tiles, counts):
 
 
 def check_nothing_is_hidden(picture):
-    for tile in picture.tiles:
-        assert svg.surrounds(picture.page, tile.mark), tile
-    for a, b in itertools.combinations(picture.tiles, 2):
-        assert svg.are_apart(a.mark, b.mark), (a, b)
+    marks = [svg.with_edge(tile.mark) if tile.mark.tag == "rect" else tile.mark for tile in picture.tiles]
+    for mark in marks:
+        assert svg.surrounds(picture.page, mark), mark
+    for a, b in itertools.combinations(marks, 2):
+        assert svg.are_apart(a, b), (a, b)
+    assert all(picture.heading_bottom + 12 < band.heading.start[1] for band in picture.bands)
 
 
 def check_splits(tiles, order, axis=0):
@@ -193,6 +195,10 @@ def random_rows(rng, question_count, row_count):
 rng = random.Random(1)
 for question_count, row_count, _ in itertools.product([2, 3, 4, 5], [1, 30, 3000], range(5)):
     check(["a", "b<", "c", "d", "e"][:question_count], random_rows(rng, question_count, row_count))
+
+# The picture grows with the number of tiles, so that a crowd of them still has room for its counts.
+picture = draw(["a", "b"], list(itertools.product(range(60), repeat=2)), [])
+assert all(tile.label.text == "1" for tile in picture.tiles)
 
 # A long answer is cut in its label, and is whole in its tooltip.
 picture = draw(["a", "b"], [("x" * 37, "y" * 36)], [])

@@ -41,6 +41,12 @@ def surrounds(outer, inner):
     return all(outer.start[axis] <= inner.start[axis] and inner.end[axis] <= outer.end[axis] for axis in (0, 1))
 
 
+def with_edge(box):
+    """Returns all that a box paints, since half of its stroke lies outside it."""
+    reach = float(box.attributes["stroke-width"]) / 2
+    return box._replace(start=[at - reach for at in box.start], end=[at + reach for at in box.end])
+
+
 def are_apart(a, b):
     return any(a.end[axis] <= b.start[axis] or b.end[axis] <= a.start[axis] for axis in (0, 1))
 
@@ -71,11 +77,14 @@ def pairs(shapes):
 class Picture:
     def __init__(self, text):
         self.page = shape_of(xml.fromstring(text))
+        size = self.page.attributes
+        assert size["viewBox"] == f"0 0 {size['width']} {size['height']}", size
         _background, heading, plot, legend = self.page.children
         parts = {part.attributes["id"]: part for part in plot.children}
         self.tiles = [tile_of(group) for group in parts["tiles"].children]
         self.outline = parts.get("strongest")
         self.heading = " ".join(line.text for line in heading.children)
+        self.heading_bottom = max(line.start[1] for line in heading.children)
         self.legend = [
             (swatch, words) for swatch, words in zip(legend.children, legend.children[1:]) if swatch.tag != "text"
         ]
