@@ -151,3 +151,16 @@ test "sparse and lopsided tables settle far inside the limit" (seed: u64) {
   margins = margins_for(grid, counts, every_pair + [[0, 3], [1, 3], [2, 3]])
   expect settle(margins, grid.cell_count, round_limit: max_rounds / 50) succeeds
 }
+
+test "a fit that gathers speed doesn't spiral" {
+  // This takes about 1,400 rounds, or over 30,000 if the margins are only taken in one order.
+  var counts = List.filled(36, Size(0))
+  for cell in [4, 8, 8, 9, 9, 26, 33] { counts[cell] += 1 }
+  for (cell, count) in [(22, 21_041_492), (27, 21_244_472), (28, 41_194_201), (31, 33_251_217)] {
+    counts[cell] = count
+  }
+
+  grid = Grid.of([3, 2, 2, 3]) else panic("it's small")
+  margins = margins_for(grid, counts, every_pair + [[0, 3], [1, 3], [2, 3]])
+  expect settle(margins, grid.cell_count, round_limit: 5000) succeeds
+}
