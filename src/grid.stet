@@ -24,9 +24,7 @@ pub fn Grid.of(sizes: [AnswerCount]) -> Grid? {
   claim if result is some(grid) { grid.sizes == sizes }
 
   var strides = List<Size>(), cell_count: Size = 1
-  for question, size in reverse sizes {
-    invariant cell_count == combinations(sizes[question..])
-    invariant strides.size == sizes.size - question
+  for size in reverse sizes {
     invariant every at, stride in strides { stride == combinations(sizes[sizes.size - at..]) }
 
     strides.push(cell_count)
@@ -48,6 +46,7 @@ pub fn Grid.cell(self, positions: [Int]) -> Int {
 
   var cell = 0
   for question, position in positions {
+    // So far it's the first cell that has the earlier questions' answers.
     invariant if @are_answers(positions) { @starts_block(cell, positions[..question]) }
 
     proof if @are_answers(positions) { narrow_block(self, cell, positions, question) }

@@ -6,11 +6,5 @@ proof fn one_cell(questions: [Question], grid: Grid, a: Int, b: Int, response: [
   require has_answers(questions, grid, a, response), has_answers(questions, grid, b, response)
   claim a == b
 
-  prove every at in 0..questions.size {
-    questions[at].answers.get(grid.position(a, at)) == response[at]
-  }
-
-  prove every at in 0..questions.size { grid.position(a, at) == grid.position(b, at) }
-
   cells_differ(grid, a, b)
 }

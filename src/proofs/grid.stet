@@ -26,14 +26,11 @@ proof fn narrow_block(grid: Grid, start: Int, positions: [Int], question: Int) {
   stride = grid.strides[question]
   size = grid.sizes[question]
   position = positions[question]
-  prove combinations(grid.sizes[question..]) == size * stride
   prove every cell in start + position * stride..start + position * stride + stride {
     cell / stride % size == position
   } by {
     digit_of(cell, start, size, stride, position)
   }
-
-  digit_of(start + position * stride, start, size, stride, position)
 }
 
 // A cell is a number whose digits are positions, and each question has its own base.
@@ -45,7 +42,6 @@ proof fn digit_of(cell: Int, start: Int, size: Int, stride: Int, position: Int) 
   claim 0 <= position * stride <= size * stride - stride
 
   blocks = start / (size * stride)
-  prove start == blocks * size * stride
   prove cell / stride == blocks * size + position
 }
 
@@ -59,8 +55,6 @@ proof fn same_block(grid: Grid, a: Int, b: Int, depth: Int) {
     same_block(grid, a, b, depth - 1)
     stride = grid.strides[depth - 1]
     size = grid.sizes[depth - 1]
-    prove combinations(grid.sizes[depth - 1..]) == size * stride
-    prove grid.position(a, depth - 1) == grid.position(b, depth - 1)
     prove a / stride / size == a / (size * stride)
     prove b / stride / size == b / (size * stride)
   }
