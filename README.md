@@ -33,9 +33,10 @@ Once the team accepts that skipping depends on age and form, this lists what's s
     tmp/main examples/survey.csv -q language -q age -q form --whether income \
       --accept language,age,form --accept income,age,form --table
 
-It exits with 1 if the responses can't be counted, and with 2 for a wrong option or a file that can't be
-read or written. Ten million responses take about a second. Every combination gets a tile, and a million
-tiles take about 700 MB, so splitting by columns of ids or free text can run out of memory (exit 102).
+It exits with 1 if the responses can't be counted or the fit doesn't settle, and with 2 for a wrong option
+or a file that can't be read or written. Ten million responses take about a second. Every combination gets
+a tile, and a million tiles take about 700 MB, so splitting by columns of ids or free text can run out of
+memory (exit 102).
 
 ## The order of the answers
 The picture and `--table` put answers in the same order. They're compared from left to right, as numbers
@@ -53,25 +54,43 @@ ways to write numbers, such as decimal commas (`0,25`) or no digit before the po
 of order.
 
 ## What's proved
-These hold for every run that finishes.
-- The tiles' counts add up exactly to the number of responses that were read. Reading each row of the
-  CSV, and putting it in the right tile, are only tested.
-- A cell is taken as a skip exactly when it's blank or a skip code, and the tally counts each response
-  under its own answers, skips included. Trimming the cell first is only tested.
-- Sorting a question's answers never merges, respells or loses one. The order that it gives, and that
-  each count stays with its answers, are only tested.
+These are about the steps from the CSV to the tiles, when they finish. That the command joins those steps
+up, accepts good input and writes the results out faithfully is only tested.
+- Each row below the header is one response, and the tiles' counts add up exactly to the number of them.
+  Choosing the separator is only tested.
+- Each answer is read from below its own column's name. It's a skip exactly when it's blank or a skip code,
+  and otherwise keeps its spelling, or becomes "answered" under `--whether`. Trimming the text and
+  composing its accents first are only tested.
+- Each response is in exactly one tile, the one with its own answers and skips, and a tile counts no other
+  response. A question's categories are just those that occur, once each.
+- Sorting a question's answers never merges, respells or loses one. The order that it gives is only tested.
+- The fit ends on every table, with expected counts or a refusal. How soon it ends, and that it doesn't
+  refuse, are only tested.
+- For each accepted relationship, the fit groups together just the tiles that answer its questions alike.
+  Every question is in some grouping, and one that the fit adds is of a single question. The arithmetic on
+  those groups is only tested.
 - A tile whose expected count is below the minimum is never a surprise, and only a surprise is given a
-  blue or orange shade. Working out the expected count, and writing the shade into the SVG, are only tested.
+  blue or orange shade. A residual of 2 or more means blue and one of −2 or less orange, dark from 4 either
+  way. Working out the residual, and writing the shade into the SVG, are only tested.
 - A marker is chosen for each empty combination, and a box for each other one. That the marker has no
   area is only tested.
 
+## What's checked on every run
+The fit compares its totals with the observed ones, and gives no expected counts until each is within a
+thousandth of a response.
+
 ## What's only tested
 - **Expected counts:** against formulas, the accepted totals, and a published fit of Berkeley's admissions.
-- **Areas:** each is its count on one scale, and tiles don't overlap. A script also reads the SVG back,
-  and checks its areas, markers, colors and labels against a count and a fit of its own.
+  Sparse and lopsided tables have to settle in a small part of the rounds that are allowed.
+- **The whole command:** a script runs random surveys and options, and compares the table, the tooltips'
+  numbers and the stated assumptions with a plain model.
+- **The picture:** a script reads the SVG back. Each tile's area is its count on one scale, no tile covers
+  another, and each has its own color and printed count. Each label stands by the tiles that have its
+  answer, the outline is on the surprise that the heading names, and the legend's colors match its words.
+  How wide the text is depends on the viewer's font, and isn't checked.
 - **The order of the answers:** against the exact values of generated numbers. A script also compares the
   table and the picture with a model of the rule, and checks each answer's spelling and count.
-- **The splitting order:** which surprise is strongest, and that none of the 24 orders of four questions
+- **The splitting order:** which surprise is strongest, and that no other order of up to five questions
   scores better.
 
 NOTES.md has the choices that were made where the spec is silent.

@@ -120,6 +120,8 @@ pub fn Crosstab.of(tally: Tally) -> Crosstab {
   for response, count in tally.counts {
     invariant counts.sum() + _rest.entry_list().sum(entry => entry.value) == tally.responses
     invariant counts.size == grid.cell_count
+
+    // Each response so far has a cell, which holds its count. The other cells are still empty.
     invariant every done, _ in tally.counts {
       _rest.has(done) or any each in 0..counts.size { has_answers(questions, grid, each, done) }
     }
@@ -136,6 +138,8 @@ pub fn Crosstab.of(tally: Tally) -> Crosstab {
     prove every at, place in places { questions[at].answers.get(place) == response[at] }
     prove grid.are_answers(places)
     cell = grid.cell(places)
+
+    // This response has no other cell, and this cell has no other response.
     prove has_answers(questions, grid, cell, response)
     prove every each in 0..counts.size {
       if has_answers(questions, grid, each, response) { each == cell }
