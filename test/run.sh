@@ -27,5 +27,9 @@ expect_text out 'x,,1'
 expect_exit 2 "$PROGRAM" missing -q a -q b
 expect_text err 'no such file or folder'
 
+cp in.csv kept.csv
+expect_exit 2 "$PROGRAM" -q a -q b -o in.csv < in.csv
+cmp in.csv kept.csv
+
 expect_exit 0 "$PROGRAM" --help
 expect_text out usage
