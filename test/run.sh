@@ -27,9 +27,23 @@ expect_text out 'x,,1'
 expect_exit 2 "$PROGRAM" missing -q a -q b
 expect_text err 'no such file or folder'
 
+# The responses are never overwritten, however they're read and whatever they're called. Another
+# file is, even if it has the same contents.
 cp in.csv kept.csv
-expect_exit 2 "$PROGRAM" -q a -q b -o in.csv < in.csv
-cmp in.csv kept.csv
+ln -s in.csv link.csv
+ln in.csv twin.csv
+for input in in.csv link.csv twin.csv; do
+  for operand in "$input" /dev/stdin ""; do
+    for output in in.csv "$PWD/in.csv" link.csv twin.csv; do
+      expect_exit 2 "$PROGRAM" $operand -q a -q b -o "$output" < "$input"
+      expect_text err '--out is the input file'
+      cmp "$output" kept.csv
+    done
+    cp kept.csv other.csv
+    expect_exit 0 "$PROGRAM" $operand -q a -q b -o other.csv < "$input"
+    expect_text other.csv '<svg'
+  done
+done
 
 expect_exit 0 "$PROGRAM" --help
 expect_text out usage
