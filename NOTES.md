@@ -36,7 +36,7 @@
 - Cells may be separated by commas, semicolons, tabs or bars. A blank line isn't a response, but a row of
   blank cells is. A row with too few or too many cells stops the run, and so does having no responses.
 - `--accept` is a row of CSV, so a name with a comma in it goes in double quotes.
-- `--out` may not be the input file.
+- `--out` may not be the input file, even as `< FILE`. Which file feeds a pipe can't be known.
 - The first split is across and is labeled on top. The next are labeled left, bottom, right, and so on.
 - The picture grows with the number of tiles. A label is cut at 36 columns, but a tooltip never is.
 - In `--table` a skip is a blank cell, and an answer that a spreadsheet could run as a formula gets a `'`.

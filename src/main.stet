@@ -14,11 +14,18 @@ NotUtf8 is Shown {
   fn text(self) -> LogLine { "the input isn't UTF-8" }
 }
 
+// With no file, the input may still be one that standard input is redirected from.
+fn is_input(path: Path, file: Path?) -> Bool {
+  if file is some(named) { return io.is_same_file(named, path) }
+  :ok(redirected) = Stdin.stat_file() else return false
+  io.stat(path) is some(stat) and stat.is_same_file(redirected)
+}
+
 fn run(options: Options) {
   columns = options.columns()
   accepted = options.relationships(columns)
-  if options.file is some(file) and options.out is some(out) {
-    if io.is_same_file(file.path(), out.path()) { fail UsageError.overwrites_input }
+  if options.out is some(out) and is_input(out.path(), options.file?.path()) {
+    fail UsageError.overwrites_input
   }
 
   text = io.reader_or_stdin(options.file?.path()).read_all().into_text() else fail NotUtf8 {}
