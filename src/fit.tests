@@ -164,3 +164,9 @@ test "a fit that gathers speed doesn't spiral" {
   margins = margins_for(grid, counts, every_pair + [[0, 3], [1, 3], [2, 3]])
   expect settle(margins, grid.cell_count, round_limit: 5000) succeeds
 }
+
+test "a large table of unrelated questions settles at once" {
+  grid = Grid.of([2, 200, 200]) else panic("it's small")
+  counts = List.filled_by(grid.cell_count, cell => Size(100 + cell % 7))
+  expect settle(margins_for(grid, counts, []), grid.cell_count, round_limit: 2) succeeds
+}
