@@ -170,3 +170,16 @@ test "a large table of unrelated questions settles at once" {
   counts = List.filled_by(grid.cell_count, cell => Size(100 + cell % 7))
   expect settle(margins_for(grid, counts, []), grid.cell_count, round_limit: 2) succeeds
 }
+
+test "a model that has a formula takes one round, however many cells and responses there are" {
+  answers = each(3, 40, 150)
+  most = each(2, 100, 100_000)
+  models: List<List<Relationship>> = [[], [[0, 1]], [[1, 2]], [[0, 1], [0, 2]]]
+  grid = Grid.of([2, answers, answers]) else panic("it's small")
+  var rng = random.new(1)
+  counts = List.filled_by(grid.cell_count, _ => Size(rng.below(most)))
+  margins = margins_for(grid, counts, models[each(0..4)])
+
+  // The second round only sees that the totals are met.
+  expect settle(margins, grid.cell_count, round_limit: 2) succeeds
+}
