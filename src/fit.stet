@@ -22,8 +22,11 @@ pub Unsettled is Shown {
 }
 
 // The fit is done when each total is within this many responses of the observed one.
+const tight_tolerance = 1e-8
+const loose_tolerance = 1e-3
+
 fn tolerance_after(rounds: Int) -> F64 {
-  if rounds < creeping_rounds { 1e-8 } else { 1e-3 }
+  if rounds < creeping_rounds { tight_tolerance } else { loose_tolerance }
 }
 
 // Returns the expected count of each cell. These have the observed totals for each relationship and
@@ -138,9 +141,14 @@ fn group_totals(values: [F64], group_of_cell: [Int], group_count: Size) -> List<
   totals
 }
 
+// Adding up many cells can lose more to rounding than the tolerance, and no more rounds would mend
+// that. So it's forgiven, up to the loose tolerance.
 fn Margin.is_met_by(self, expected: [F64], tolerance: F64) -> Bool {
   for group, total in group_totals(expected, @group_of_cell, @targets.size) {
-    if not ((total - @targets[group]).abs() <= tolerance) { return false }
+    target = @targets[group]
+    miss = (total - target).abs()
+    is_rounding = miss <= target * F64(expected.size) * F64.epsilon() and miss <= loose_tolerance
+    if not (miss <= tolerance or is_rounding) { return false }
   }
 
   true
