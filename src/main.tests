@@ -83,6 +83,20 @@ test "of equally strong surprises, the first in the table is outlined" with scen
   })
 }
 
+test "a surprise that's exactly on the limit is shaded, even if the fit creeps" with scenarios {
+  // Nobody answers a, b and c all alike. Each other combination has 10 responses, and d is even
+  // overall, so exactly 5 are expected in each tile.
+  input = "a,b,c,d\n"
+    + "0,0,1,x\n0,0,1,y\n0,1,0,x\n0,1,0,y\n1,0,0,x\n1,0,0,y\n1,1,0,x\n1,1,0,y\n".repeat(5)
+    + "0,1,1,x\n1,0,1,y\n".repeat(10)
+  options = "-q a -q b -q c -q d -a a,b -a a,c -a b,c --keep-order"
+  with_tool(() => {
+    listed = run_command("{options} --table", input: input).stdout
+    expect listed.count("5.00,2.24,more") == 2 and listed.count(`"5.00","-2.24","fewer"`) == 2
+    expect run_command(options, input: input).stdout.contains("outlined — a: 0, b: 1, c: 1, d: x<")
+  })
+}
+
 fn expect_table(options: Str, input: Str, listed: Str) {
   with_tool(() => {
     expect run_command("{options} --table", input: input) == CommandResult { stdout: listed }
