@@ -94,7 +94,7 @@ test "a sparse table keeps each pair's totals" (drawn: [SmallCount; 12], is_empt
   for pair in every_pair {
     for cell in 0..12 {
       observed_total = total_like(cell, pair, counts.map(count => F64(count)))
-      expect (total_like(cell, pair, expected) - observed_total).abs() <= 0.001
+      expect (total_like(cell, pair, expected) - observed_total).abs() < 5e-7
       expect expected[cell] > 0.0 or (expected[cell] == 0.0 and counts[cell] == 0)
     }
   }
@@ -118,6 +118,23 @@ test "a creeping fit doesn't relate a question that's in no relationship" {
   for at, (first, second) in pairs {
     expect (expected[2 * at] - F64(first + second) * first_share).abs() < 0.005
     expect (expected[2 * at + 1] - F64(first + second) * (1.0 - first_share)).abs() < 0.005
+  }
+}
+
+test "a creeping fit is right to the six places that are judged" (
+  drawn: [PositiveCount; 16],
+  corner: u8,
+) {
+  // With any two opposite corners empty, the first three questions keep their observed totals.
+  empty = Int(corner) % 4
+  counts = List.filled_by(16, cell => {
+    Size(if cell / 2 == empty or cell / 2 == 7 - empty { 0 } else { drawn[cell] })
+  })
+
+  for cell, expected in fit([2, 2, 2, 2], counts, every_pair) {
+    alike = counts[cell] + counts[cell ^ 1]
+    last_alike = counts.chunks(2).list().sum(pair => pair[cell % 2])
+    expect (expected - F64(alike * last_alike) / F64(counts.sum())).abs() < 5e-7
   }
 }
 
