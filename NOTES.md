@@ -22,9 +22,9 @@
   the strongest tile inside a smaller block, which has a residual of its own. The order chosen has the
   largest sum of those residuals, taken in the direction of the surprise.
 - The fit matches each accepted total to a hundred-millionth of a response, or in a very large table as
-  closely as its sums allow. If that takes over 1,000 rounds, as it can when combinations are empty, it
-  settles for a thousandth. A tile that's exactly on a limit, such as 5 expected, may then fall to either
-  side of it.
+  closely as its sums allow. Empty combinations can make that slow, so after 2,000 rounds, or up to 100,000
+  for a small table, it settles for a thousandth. A tile that's exactly on a limit, such as 5 expected, may
+  then fall to either side of it, and a tie for the strongest surprise may go either way.
 - A fit that hasn't settled after a million rounds stops the run, and nothing is written.
 - Expected counts are rounded to six decimal places before they're judged.
 - Of equally strong surprises, the first in `--table` is the strongest. Residuals that agree to one

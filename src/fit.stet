@@ -21,12 +21,16 @@ pub Unsettled is Shown {
   }
 }
 
-// The fit is done when each total is within this many responses of the observed one.
+// The fit is done when each total is within this many responses of the observed one. Only the
+// tight tolerance keeps a tile that's exactly on a limit from falling to the wrong side of it.
 const tight_tolerance = 1e-8
 const loose_tolerance = 1e-3
 
-fn tolerance_after(rounds: Int) -> F64 {
-  if rounds < creeping_rounds { tight_tolerance } else { loose_tolerance }
+// Returns how many rounds to hold out for the tight tolerance. Most creeping fits reach it within
+// twice `creeping_rounds`. A small table's rounds are cheap, so it gets up to half a second more.
+fn patience_for(margins: [Margin]) -> Int {
+  work_per_round = margins.sum(margin => margin.group_of_cell.size)
+  min(2 * creeping_rounds + 50_000_000 / work_per_round, max_rounds / 10)
 }
 
 // Returns the expected count of each cell. These have the observed totals for each relationship and
@@ -36,7 +40,8 @@ pub fn expected_counts(grid: Grid, counts: [Size], accepted: [Relationship]) -> 
 
   claim terminates
 
-  settle(margins_for(grid, counts, accepted), grid.cell_count, max_rounds)
+  margins = margins_for(grid, counts, accepted)
+  settle(margins, grid.cell_count, patience_for(margins), max_rounds)
 }
 
 fn margins_for(grid: Grid, counts: [Size], accepted: [Relationship]) -> List<Margin> {
@@ -45,7 +50,7 @@ fn margins_for(grid: Grid, counts: [Size], accepted: [Relationship]) -> List<Mar
     .map(relationship => Margin(grid, relationship, observed))
 }
 
-fn settle(margins: [Margin], cell_count: Size, round_limit: Int) -> List<F64> {
+fn settle(margins: [Margin], cell_count: Size, patience: Int, round_limit: Int) -> List<F64> {
   // A fit that hasn't met the totals is never passed off as one that has.
   claim if succeeds {
     every margin in margins {
@@ -55,9 +60,8 @@ fn settle(margins: [Margin], cell_count: Size, round_limit: Int) -> List<F64> {
 
   var expected = List.filled(cell_count, 1.0), earlier = List<F64>()
   for rounds in 0..round_limit {
-    if margins.all(margin => margin.is_met_by(expected, tolerance_after(rounds))) {
-      return expected
-    }
+    tolerance = if rounds < patience { tight_tolerance } else { loose_tolerance }
+    if margins.all(margin => margin.is_met_by(expected, tolerance)) { return expected }
 
     if rounds < creeping_rounds {
       for margin in margins { margin.rescale(edit expected) }

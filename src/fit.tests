@@ -155,10 +155,17 @@ test "a lopsided table keeps each pair's totals, and adds nothing" (drawn: [Posi
   expect has_one_odds_ratio(expected)
 }
 
+test "a fit that can't reach the tight tolerance isn't refused" {
+  counts: List<Size> = [
+    0, 0, 1, 0, 30_000, 70_000, 80_000, 0, 0, 1, 0, 70_000, 1, 60_000, 60_000, 0,
+  ]
+  expect fit([2, 2, 2, 2], counts, every_pair + [[0, 3], [1, 3], [2, 3]]) succeeds
+}
+
 test "a fit that runs out of rounds is refused" {
   grid = Grid.of([2, 2, 2]) else panic("it's small")
   margins = margins_for(grid, [0, 300, 500, 700, 200, 900, 400, 0], every_pair)
-  expect settle(margins, grid.cell_count, round_limit: 1010) fails Unsettled {}
+  expect settle(margins, grid.cell_count, patience: 1000, round_limit: 1010) fails Unsettled {}
 }
 
 test "sparse and lopsided tables settle far inside the limit" (seed: u64) {
@@ -166,7 +173,7 @@ test "sparse and lopsided tables settle far inside the limit" (seed: u64) {
   grid = Grid.of([2, 3, 2, 2]) else panic("it's small")
   counts = List.filled_by(24, _ => Size(rng.below([1, 1, 3, 10_000][rng.below(4)])))
   margins = margins_for(grid, counts, every_pair + [[0, 3], [1, 3], [2, 3]])
-  expect settle(margins, grid.cell_count, round_limit: max_rounds / 50) succeeds
+  expect settle(margins, grid.cell_count, patience: 1000, round_limit: max_rounds / 50) succeeds
 }
 
 test "a fit that gathers speed doesn't spiral" {
@@ -179,13 +186,14 @@ test "a fit that gathers speed doesn't spiral" {
 
   grid = Grid.of([3, 2, 2, 3]) else panic("it's small")
   margins = margins_for(grid, counts, every_pair + [[0, 3], [1, 3], [2, 3]])
-  expect settle(margins, grid.cell_count, round_limit: 5000) succeeds
+  expect settle(margins, grid.cell_count, patience: 1000, round_limit: 5000) succeeds
 }
 
 test "a large table of unrelated questions settles at once" {
   grid = Grid.of([2, 200, 200]) else panic("it's small")
   counts = List.filled_by(grid.cell_count, cell => Size(100 + cell % 7))
-  expect settle(margins_for(grid, counts, []), grid.cell_count, round_limit: 2) succeeds
+  margins = margins_for(grid, counts, [])
+  expect settle(margins, grid.cell_count, patience: 2, round_limit: 2) succeeds
 }
 
 test "a model that has a formula takes one round, however many cells and responses there are" {
@@ -198,5 +206,5 @@ test "a model that has a formula takes one round, however many cells and respons
   margins = margins_for(grid, counts, models[each(0..4)])
 
   // The second round only sees that the totals are met.
-  expect settle(margins, grid.cell_count, round_limit: 2) succeeds
+  expect settle(margins, grid.cell_count, patience: 2, round_limit: 2) succeeds
 }

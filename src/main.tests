@@ -92,7 +92,7 @@ test "a surprise that's exactly on the limit is shaded, even if the fit creeps" 
   options = "-q a -q b -q c -q d -a a,b -a a,c -a b,c --keep-order"
   with_tool(() => {
     listed = run_command("{options} --table", input: input).stdout
-    expect listed.count("5.00,2.24,more") == 2 and listed.count(`"5.00","-2.24","fewer"`) == 2
+    expect listed.count("5.00,2.24,more") == 2 and listed.count(`5.00,"-2.24","fewer"`) == 2
     expect run_command(options, input: input).stdout.contains("outlined — a: 0, b: 1, c: 1, d: x<")
   })
 }
