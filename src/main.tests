@@ -97,6 +97,15 @@ test "a surprise that's exactly on the limit is shaded, even if the fit creeps" 
   })
 }
 
+test "a residual that rounds to zero has no sign" with scenarios {
+  input = "a,b\n" + "1,x\n".repeat(20) + "1,y\n2,x\n".repeat(21) + "2,y\n".repeat(22)
+  with_tool(() => {
+    expect run_command("-q a -q b --table", input: input).stdout.lines()[1]
+      == "1,x,20,20.01,0.00,as_expected"
+    expect run_command("-q a -q b", input: input).stdout.contains("20.01 expected, residual 0.00\n")
+  })
+}
+
 fn expect_table(options: Str, input: Str, listed: Str) {
   with_tool(() => {
     expect run_command("{options} --table", input: input) == CommandResult { stdout: listed }
