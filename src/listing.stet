@@ -1,6 +1,7 @@
 // Writes the tiles' numbers as CSV.
 import csv
 import ./analysis { Analysis }
+import ./surprise { residual_text }
 
 // Has a row for each combination. A skip is a blank cell, as it is in the input. Answers come
 // from strangers, so cells are guarded against being run as a spreadsheet's formulas.
@@ -17,7 +18,7 @@ pub fn as_csv(analysis: Analysis) -> Text {
 
     out.write_cell("{tile.count}")
     out.write_cell(tile.expected.to_fixed(2))
-    out.write_cell(if tile.residual() is some(residual) { residual.to_fixed(2) } else { "" })
+    out.write_cell(if tile.residual() is some(residual) { residual_text(residual) } else { "" })
     out.write_cell(tile.verdict.name)
     out.end_row()
   }

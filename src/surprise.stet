@@ -18,6 +18,9 @@ pub table Verdict | is_surprise: Bool | label: Str {
 // The Pearson residual, which is how many standard deviations a count is above what's expected.
 pub fn residual(count: Int, expected: F64) -> F64 { (F64(count) - expected) / expected.sqrt() }
 
+// Rounding first keeps a tiny shortfall from being written as -0.00.
+pub fn residual_text(deviations: F64) -> Text { deviations.round_to(2).to_fixed(2) }
+
 // One combination of answers.
 pub type Tile {
   pub readonly count: Size,

@@ -1,7 +1,7 @@
 // The sentences in the picture.
 import ./analysis { Analysis }
 import ./answer { Answer }
-import ./surprise { MinExpected, Verdict, mild_residual, strong_residual }
+import ./surprise { MinExpected, Verdict, mild_residual, residual_text, strong_residual }
 
 pub const footnote = """
   A tile's area is its count. A residual is (count − expected) ÷ √expected. Chance alone can lightly shade up to one tile in twenty.
@@ -32,7 +32,7 @@ pub fn numbers(analysis: Analysis, cell: Int) -> Text {
   tile = analysis.tiles[cell]
   counts = "{tile.count.with_noun("response", "responses")}, {tile.expected.to_fixed(2)} expected"
   residual = tile.residual() else return counts
-  "{counts}, residual {residual.to_fixed(2)}"
+  "{counts}, residual {residual_text(residual)}"
 }
 
 pub fn title(analysis: Analysis, order: [Int]) -> Text {
