@@ -205,5 +205,13 @@ picture = draw(["a", "b"], [("x" * 37, "y" * 36)], [])
 assert picture.tiles[0].answers == {"a": "x" * 37, "b": "y" * 36}
 assert {band.labels[0].text.text for band in picture.bands} == {"x" * 35 + "…", "y" * 36}
 
+# Answers and questions that differ only after the cut can still be told apart.
+stem = "How satisfied are you with each of the following parts of our service? "
+answers = ["I completed the questionnaire myself " + way for way in ("online", "on paper")]
+picture = draw([stem + "[Price]", stem + "[Speed]"], [(answer, "y") for answer in answers], [])
+left, top = picture.bands
+assert top.heading.text.endswith("[Price]") and left.heading.text.endswith("[Speed]"), top.heading.text
+assert [label.text.text[-6:] for label in top.labels] == [" paper", "online"]
+
 # A character that XML forbids mustn't spoil the whole picture.
 draw(["a", "b"], [("bell\x07", "\uffff"), ("x", "y")], [])
