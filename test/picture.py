@@ -184,6 +184,31 @@ def check(names, rows):
     check_legend(picture)
 
 
+def check_long_names(rng):
+    """However alike some names are, each label fits its own name, and no other label is the same."""
+
+    def names(count):
+        choices = [[word * rng.randint(1, 25) for word in rng.sample(["ab", "cd", "ef"], 2)] for _ in range(3)]
+        return sorted(rng.sample(["_".join(parts) for parts in itertools.product(*choices)], count))
+
+    def check_texts(texts, wholes, columns):
+        assert len(set(texts)) == len(wholes), texts
+        for text, whole in zip(texts, wholes):
+            start, _, end = text.partition("…")
+            assert text == whole or (len(text) == columns < len(whole) and "…" in text), text
+            assert whole.startswith(start) and whole.endswith(end), text
+
+    questions, answers = names(2), names(rng.randint(2, 8))
+    picture = draw(questions, [(answer, "y") for answer in answers], [])
+    left, top = picture.bands
+    check_texts([top.heading.text, left.heading.text], questions, 64)
+    check_texts([label.text.text for label in top.labels], answers, 36)
+
+    # Even at half an em for each letter, a heading that's longer than this would leave its side.
+    start, end = extent(picture.tiles, 1)
+    assert len(left.heading.text) * float(left.heading.attributes["font-size"]) / 2 <= end - start, left.heading
+
+
 def random_rows(rng, question_count, row_count):
     choices = [answer.replace("(skipped)", "") for answer in CHOICES]
     sizes = [rng.randint(1, 4) for _ in range(question_count)]
@@ -212,6 +237,8 @@ picture = draw([stem + "[Price]", stem + "[Speed]"], [(answer, "y") for answer i
 left, top = picture.bands
 assert top.heading.text.endswith("[Price]") and left.heading.text.endswith("[Speed]"), top.heading.text
 assert [label.text.text[-6:] for label in top.labels] == [" paper", "online"]
+for _ in range(100):
+    check_long_names(rng)
 
 # A character that XML forbids mustn't spoil the whole picture.
 draw(["a", "b"], [("bell\x07", "\uffff"), ("x", "y")], [])
