@@ -39,5 +39,6 @@
 - `--accept` is a row of CSV, so a name with a comma in it goes in double quotes.
 - `--out` may not be the input file, even as `< FILE`. Which file feeds a pipe can't be known.
 - The first split is across and is labeled on top. The next are labeled left, bottom, right, and so on.
-- The picture grows with the number of tiles. A label is cut at 36 columns, but a tooltip never is.
+- The picture grows with the number of tiles. A label is cut at 36 columns and a question's name at 64, but
+  a tooltip never is. If that would make two alike, they lose their middles instead, or else stay whole.
 - In `--table` a skip is a blank cell, and an answer that a spreadsheet could run as a formula gets a `'`.

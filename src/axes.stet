@@ -1,13 +1,13 @@
 // Names each split's question and answers, in a band along one side of the plot.
 import markup
-import unicode
 import ./crosstab { Question }
 import ./layout { Layout, Side, Split }
-import ./lettering { Item, spread, text_width }
+import ./lettering { Item, bold_widening, shortened, spread, text_width }
 import ./marks { px }
 import ./wording
 
 const label_size = 12.0
+const heading_size = 13.0
 const line_height = 14.0
 const label_spacing = 8.0
 const longest_label = 36  // In columns. A tile's tooltip has its answers in full.
@@ -27,13 +27,13 @@ pub fn Axes.room_on(self, side: Side) -> F64 { @room[Int(side)] }
 
 // Where a side has several bands, the later split is nearer to the tiles.
 pub fn draw(layout: Layout, questions: [Question]) -> Axes {
+  headings = shortened(questions.map(question => question.name), longest_heading)
   var parts = List<Html>(), room = [0.0; 4]
   for split in reverse layout.splits {
     band = Band { side: split.side, layout, offset: room[Int(split.side)] }
-    question = questions[split.question]
-    (labels, thickness) = band.labels(split, question)
+    (labels, thickness) = band.labels(split, questions[split.question])
     parts.push(labels)
-    parts.push(band.heading(question.name, out: thickness + heading_room / 2.0))
+    parts.push(band.heading(headings[split.question], out: thickness + heading_room / 2.0))
     room[Int(split.side)] += thickness + heading_room
   }
 
@@ -58,19 +58,19 @@ fn Band.point(self, along: F64, out: F64) -> Text {
   "{px(x)} {px(y)}"
 }
 
-fn Band.heading(self, name: Str, out: F64) -> Html {
+// A heading that's longer than its side shrinks to fit.
+fn Band.heading(self, text: Str, out: F64) -> Html {
   turn = if @side.is_across { 0 } else if @side.is_far { 90 } else { -90 }
   place = "translate({@point(@length() / 2.0, out)}) rotate({turn})"
-  text = unicode.truncate(name, longest_heading)
-  "<text transform='{place}' dy='0.35em' text-anchor='middle' font-size='13' font-weight='bold'>{text}</text>\n"
+  size = min(heading_size, @length() / text_width(text, bold_widening))
+  "<text transform='{place}' dy='0.35em' text-anchor='middle' font-size='{px(size)}' font-weight='bold'>{text}</text>\n"
 }
 
 // Draws a bracket for each span, with a line to its answer's name, and returns how thick that is.
 // Names run along the top or bottom if they fit well, and otherwise point away from the plot. If
 // there are too many even for that, they shrink, so that none is left out.
 fn Band.labels(self, split: Split, question: Question) -> (Html, F64) {
-  names =
-    question.answers.map(answer => unicode.truncate(wording.answer_name(answer), longest_label))
+  names = shortened(question.answers.map(answer => wording.answer_name(answer)), longest_label)
   widths = split.spans.map(span => text_width(names[span.position], label_size))
   runs_along = @side.is_across and widths.sum(width => width + label_spacing) <= 0.85 * @length()
   scale = if runs_along { 1.0 } else { min(1.0, @length() / F64(widths.size) / line_height) }

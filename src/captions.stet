@@ -3,7 +3,7 @@ import markup
 import unicode/wrapping
 import ./analysis { Analysis }
 import ./layout { Rect }
-import ./lettering { text_width }
+import ./lettering { bold_widening, text_width }
 import ./marks { Mark, px, shade_for }
 import ./surprise { Verdict }
 import ./wording
@@ -16,7 +16,7 @@ const legend_row = 22.0
 pub type Stack { width: F64, pub readonly height: F64 = 0.0, pub readonly parts: List<Html> = [] }
 
 fn Stack.add_text(edit self, text: Str, size: F64, weight: Str = "normal", color: Str = "#33322e") {
-  measured_size = if weight == "bold" { size * 1.08 } else { size }
+  measured_size = if weight == "bold" { size * bold_widening } else { size }
   for line in wrapping.at_spaces(text, @width, word => text_width(word, measured_size)) {
     @parts.push(
       "<text y='{px(@height + size)}' font-size='{size}' font-weight='{weight}' fill='{color}'>{line}</text>\n"

@@ -1,6 +1,8 @@
 // Finds room for text. The viewer chooses the font, so a width is a generous estimate.
 import unicode
 
+pub const bold_widening = 1.08
+
 pub fn text_width(text: Str, font_size: F64) -> F64 {
   var ems = 0.0
   for char in text.chars { ems += char_ems(char) }
@@ -13,6 +15,24 @@ fn char_ems(char: Char) -> F64 {
     'm' | 'w' | 'M' | 'W' | '%' | '@' | '…' => 0.95
     else => if unicode.is_upper(char) { 0.74 } else { 0.58 * F64(unicode.char_width(char)) }
   }
+}
+
+// Cuts each name to `columns`, but never so that it could be taken for another. A name loses its
+// end if that's safe, or else its middle, or else nothing.
+pub fn shortened(names: [Text], columns: Int) -> List<Text> {
+  cuts = names.map(name => cuts_of(name, columns))
+  var uses = Map<Text, Int>()
+  for choices in cuts {
+    for cut in choices { uses.increment(cut) }
+  }
+
+  List.filled_by(names.size, at => cuts[at].first_where(cut => uses[cut] == 1) else names[at])
+}
+
+fn cuts_of(name: Str, columns: Int) -> List<Text> {
+  if unicode.display_width(name) <= columns { return [name] }
+  end = unicode.truncate_start(name, columns / 2, ellipsis: "")
+  [unicode.truncate(name, columns), unicode.truncate(name, columns / 2) + end]
 }
 
 // Something that takes up `size` along a line, and would like its center at `wanted`.
