@@ -240,5 +240,13 @@ assert [label.text.text[-6:] for label in top.labels] == [" paper", "online"]
 for _ in range(100):
     check_long_names(rng)
 
+# A question with no spaces is wrapped too. A Japanese letter is an em wide, and these others half.
+for name, ems in [("どのような方法で回答しましたか" * 5, 1), ("household_income_" * 8, 0.5)]:
+    picture = draw([name, "b"], [("x", "y"), ("z", "")] * 20, [])
+    assert picture.heading.replace(" ", "").count(name) == 2, picture.heading
+    for line in picture.heading_lines:
+        width = sum(letter in name for letter in line.text) * ems * float(line.attributes["font-size"])
+        assert line.start[0] + width <= picture.page.end[0], line
+
 # A character that XML forbids mustn't spoil the whole picture.
 draw(["a", "b"], [("bell\x07", "\uffff"), ("x", "y")], [])

@@ -83,6 +83,7 @@ class Picture:
         parts = {part.attributes["id"]: part for part in plot.children}
         self.tiles = [tile_of(group) for group in parts["tiles"].children]
         self.outline = parts.get("strongest")
+        self.heading_lines = heading.children
         self.heading = " ".join(line.text for line in heading.children)
         self.heading_bottom = max(line.start[1] for line in heading.children)
         self.legend = [
