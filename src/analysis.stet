@@ -21,6 +21,11 @@ pub type Analysis {
     if tile.verdict.is_surprise { tile.expected >= @min_expected }
   }
 
+  // Every other tile is judged, so no surprise is left white.
+  claim every tile in @tiles {
+    if tile.expected >= @min_expected { tile.verdict is not :not_judged }
+  }
+
 pub fn Analysis.new(
   take crosstab: Crosstab,
   accepted: [Relationship],

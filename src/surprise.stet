@@ -27,6 +27,14 @@ pub type Tile {
   pub readonly expected: F64,
   pub readonly verdict: Verdict,
 }
+  // A tile that's judged has the verdict for its own residual.
+  claim @verdict is :not_judged or is_verdict_for(@verdict, residual(@count, @expected))
+
+spec fn is_verdict_for(verdict: Verdict, deviations: F64) -> Bool {
+  verdict.is_surprise == (deviations.abs() >= 2.0)
+    and (verdict is :more | :far_more) == (deviations >= 2.0)
+    and (verdict is :far_more | :far_fewer) == (deviations.abs() >= 4.0)
+}
 
 pub fn Tile.new(count: Size, expected: F64, min_expected: MinExpected) -> Tile {
   claim result.count == count and identical(result.expected, expected)
@@ -50,9 +58,7 @@ pub fn Tile.residual(self) -> F64? {
 }
 
 fn verdict_for(deviations: F64) -> Verdict {
-  claim result.is_surprise == (deviations.abs() >= 2.0)
-  claim (result is :more | :far_more) == (deviations >= 2.0)
-  claim (result is :far_more | :far_fewer) == (deviations.abs() >= 4.0)
+  claim is_verdict_for(result, deviations)
 
   if deviations >= strong_residual { return :far_more }
   if deviations >= mild_residual { return :more }
@@ -69,6 +75,10 @@ pub fn judge(counts: [Size], expected: [F64], min_expected: MinExpected) -> List
   claim result.map(tile => tile.count) == counts
   claim every tile in result {
     if tile.verdict.is_surprise { tile.expected >= min_expected }
+  }
+
+  claim every tile in result {
+    (tile.verdict is not :not_judged) == (tile.expected >= min_expected)
   }
 
   List.filled_by(counts.size, cell => Tile(counts[cell], expected[cell].round_to(6), min_expected))
