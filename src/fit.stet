@@ -45,6 +45,12 @@ pub fn expected_counts(grid: Grid, counts: [Size], accepted: [Relationship]) -> 
 }
 
 fn margins_for(grid: Grid, counts: [Size], accepted: [Relationship]) -> List<Margin> {
+  // Each accepted relationship has its margin. So does each other question, and there are no more.
+  claim result.size == with_single_questions(accepted, grid.sizes.size).size
+  claim every at, relationship in with_single_questions(accepted, grid.sizes.size) {
+    result[at].groups_by(grid, relationship)
+  }
+
   observed = counts.map(count => F64(count))
   with_single_questions(accepted, grid.sizes.size)
     .map(relationship => Margin(grid, relationship, observed))
@@ -120,15 +126,18 @@ fn with_single_questions(accepted: [Relationship], question_count: Int) -> List<
 // Groups the cells that have the same answers to one relationship's questions.
 type Margin { group_of_cell: List<Int>, targets: List<F64> }
 
-fn Margin.new(grid: Grid, relationship: Relationship, observed: [F64]) -> Margin {
-  // Two cells are in one group exactly when they answer the relationship's questions alike.
-  claim result.group_of_cell.size == grid.cell_count
-  claim every a, group in result.group_of_cell {
-    every b, other in result.group_of_cell {
+// Whether two cells are in one group exactly when they answer the relationship's questions alike.
+spec fn Margin.groups_by(self, grid: Grid, relationship: Relationship) -> Bool {
+  @group_of_cell.size == grid.cell_count and every a, group in @group_of_cell {
+    every b, other in @group_of_cell {
       (group == other)
         == relationship.all(question => grid.position(a, question) == grid.position(b, question))
     }
   }
+}
+
+fn Margin.new(grid: Grid, relationship: Relationship, observed: [F64]) -> Margin {
+  claim result.groups_by(grid, relationship)
 
   groups = Grid.of(relationship.map(question => grid.sizes[question]))
     else panic("some of the questions have no more combinations than all of them")
