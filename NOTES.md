@@ -1,5 +1,18 @@
 # Notes
 
+## Open questions
+1. Should a white tile with a huge count be pointed out? If all 4 Polish speakers among 1,004 people skip
+   a question that 1% of the others skip, the heading says "No surprises among the tiles that could be
+   judged". The spec forbids shading it, but the heading could mention it.
+2. Should answers that differ only in inner spaces, line breaks or invisible characters be one category?
+   They're separate now, and their labels look the same. A cell with just a zero-width space is an answer.
+3. Should a row that repeats the header be refused? Joining two exports leaves one, and it now counts as a
+   response, with no warning.
+4. Should there be a limit on tiles? Two columns of 1,200 ids make a 290 MB picture, and four run out of
+   memory. A limit could name the column instead.
+5. Should the picture say when the fit settled for a thousandth (see below)? It's silent now. That changed
+   a verdict in about 1 of 900 random sparse surveys.
+
 ## Rules that must always hold
 1. Every response is in exactly one tile, so the tiles' counts add up to the number of responses.
 2. A skipped answer is a category of its own. It's never dropped, or mixed with an answer that was given.
@@ -26,7 +39,8 @@
   for a small table, it settles for a thousandth. A tile that's exactly on a limit, such as 5 expected, may
   then fall to either side of it, and a tie for the strongest surprise may go either way.
 - A fit that hasn't settled after a million rounds stops the run, and nothing is written.
-- Expected counts are rounded to six decimal places before they're judged.
+- Expected counts are rounded to six decimal places before they're judged, and are printed with two. So
+  4.996 reads as 5.00 but isn't judged, and a residual of 1.996 reads as 2.00 but isn't shaded.
 - Of equally strong surprises, the first in `--table` is the strongest. Residuals that agree to one
   part in a million are equally strong, so that rounding doesn't decide.
 - Of equally good orders, the one that keeps the earlier questions first is used. With no surprise, the

@@ -70,8 +70,9 @@ up, accepts good input and writes the results out faithfully is only tested.
   Every question is in some grouping, and one that the fit adds is of a single question. The arithmetic on
   those groups is only tested.
 - A tile whose expected count is below the minimum is never a surprise, and only a surprise is given a
-  blue or orange shade. A residual of 2 or more means blue and one of −2 or less orange, dark from 4 either
-  way. Working out the residual, and writing the shade into the SVG, are only tested.
+  blue or orange shade. Every other tile is judged by its own residual: 2 or more means blue and −2 or less
+  orange, dark from 4 either way. The residual's formula, that a tile gets its own expected count from the
+  fit, and writing the shade into the SVG, are only tested.
 - A marker is chosen for each empty combination, and a box for each other one. That the marker has no
   area is only tested.
 
@@ -81,13 +82,15 @@ thousandth of a response.
 
 ## What's only tested
 - **Expected counts:** against formulas, the accepted totals, and a published fit of Berkeley's admissions.
-  Sparse and lopsided tables have to settle in a small part of the rounds that are allowed.
+  Small sparse tables have to be right to six decimal places, and lopsided ones have to settle in a small
+  part of the rounds that are allowed.
 - **The whole command:** a script runs random surveys and options, and compares the table, the tooltips'
-  numbers and the stated assumptions with a plain model.
+  numbers and the stated assumptions with a plain model. Another checks that `--out` spares the input.
 - **The picture:** a script reads the SVG back. Each tile's area is its count on one scale, no tile covers
   another, and each has its own color and printed count. Each label stands by the tiles that have its
   answer, the outline is on the surprise that the heading names, and the legend's colors match its words.
-  How wide the text is depends on the viewer's font, and isn't checked.
+  Cutting long names never makes two labels the same. How wide the text is depends on the viewer's font,
+  and is only roughly checked.
 - **The order of the answers:** against the exact values of generated numbers. A script also compares the
   table and the picture with a model of the rule, and checks each answer's spelling and count.
 - **The splitting order:** which surprise is strongest, and that no other order of up to five questions
