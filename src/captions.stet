@@ -1,9 +1,8 @@
 // The text above the plot, and the legend below it. Each is drawn from the top left corner.
 import markup
-import extra/ucd/breaks
 import ./analysis { Analysis }
 import ./layout { Rect }
-import ./lettering { bold_widening, text_width }
+import ./lettering { bold_widening, wrapped }
 import ./marks { Mark, px, shade_for }
 import ./surprise { Verdict }
 import ./wording
@@ -17,9 +16,9 @@ pub type Stack { width: F64, pub readonly height: F64 = 0.0, pub readonly parts:
 
 fn Stack.add_text(edit self, text: Str, size: F64, weight: Str = "normal", color: Str = "#33322e") {
   measured_size = if weight == "bold" { size * bold_widening } else { size }
-  for row in breaks.wrap_with_measure(text, @width, word => text_width(word, measured_size)) {
+  for line in wrapped(text, measured_size, @width) {
     @parts.push(
-      "<text y='{px(@height + size)}' font-size='{size}' font-weight='{weight}' fill='{color}'>{row.to_text()}</text>\n"
+      "<text y='{px(@height + size)}' font-size='{size}' font-weight='{weight}' fill='{color}'>{line}</text>\n"
     )
     @height += size * 1.45
   }

@@ -1,5 +1,6 @@
 // Finds room for text. The viewer chooses the font, so a width is a generous estimate.
 import unicode
+import unicode/wrapping
 
 pub const bold_widening = 1.08
 
@@ -15,6 +16,22 @@ fn char_ems(char: Char) -> F64 {
     'm' | 'w' | 'M' | 'W' | '%' | '@' | '…' => 0.95
     else => if unicode.is_upper(char) { 0.74 } else { 0.58 * F64(unicode.char_width(char)) }
   }
+}
+
+// Breaks a text into lines at its spaces, and between the letters of a word that's too wide.
+pub fn wrapped(text: Str, font_size: F64, width: F64) -> List<Text> {
+  var lines = List<Text>()
+  for row in wrapping.at_spaces(text, width, word => text_width(word, font_size)) {
+    var line = ""
+    for letter in unicode.graphemes(row) {
+      if text_width(line + letter, font_size) > width { lines.push(replace(edit line, "")) }
+      line.add(letter)
+    }
+
+    lines.push(line)
+  }
+
+  lines
 }
 
 // Cuts each name to `columns`, but never so that it could be taken for another. A name loses its
