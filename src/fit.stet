@@ -9,8 +9,8 @@ pub type Relationship = List<Int>
 const creeping_rounds = 1000
 
 // Nothing promises that a fit in floating point will settle, so it's given up after this many. Of
-// 20,000 random sparse and lopsided tables, none with under 20 million responses took a tenth of
-// it.
+// 20,000 random sparse and lopsided tables, none with under 20 million responses needed a tenth
+// of it to meet the loose tolerance.
 const max_rounds = 1_000_000
 
 pub type Unsettled {}
