@@ -296,6 +296,53 @@ test "numbers are compared exactly, however long they are" with scenarios {
   expect_table("-q code -q form", input, listed)
 }
 
+test "answers that differ only in their white space are one category" with scenarios {
+  input = "view,form\n"
+    + "Strongly agree,online\n".repeat(5)
+    + "Strongly  agree,paper\n"
+    + "Strongly\u{a0}agree,paper\n"
+    + "\"Strongly\nagree\",paper\n"
+    + "\"Strongly\r\n\tagree\",paper\n"
+    + "Strongly \u{200b} agree,paper\n"
+    + "Disagree,online\n".repeat(5)
+    + "Disagree,paper\n".repeat(4)
+    + "Dis\u{200b}agree,paper\n"
+  listed = """
+    view,form,count,expected,residual,verdict
+    Disagree,online,5,5.00,0.00,as_expected
+    Disagree,paper,5,5.00,0.00,as_expected
+    Strongly agree,online,5,5.00,0.00,as_expected
+    Strongly agree,paper,5,5.00,0.00,as_expected
+
+    """
+  expect_table("-q view -q form", input, listed)
+}
+
+test "a doubled space on one form isn't drawn as a surprise" with scenarios {
+  rows = "Strongly agree,online\nStrongly  agree,paper\nDisagree,online\nDisagree,paper\n"
+  with_tool(() => {
+    drawn = run_command("-q view -q form", input: "view,form\n" + rows.repeat(30)).stdout
+    expect drawn.contains(">No surprises") and drawn.count("<title>") == 4
+    expect drawn.contains("<title>view: Strongly agree, form: paper\n30 responses, 30.00 expected")
+  })
+}
+
+test "names and skip codes are cleaned too, and a joiner is an answer" with scenarios {
+  input = "\"your\nincome\",form\n"
+    + "\u{200b},paper\n"
+    + "no  answer,paper\n"
+    + "\u{feff} \u{200b},paper\n"
+    + "noanswer,paper\n"
+    + "\u{200c},paper\n"
+  listed = """
+    your income,form,count,expected,residual,verdict
+    answered,paper,2,2.00,,not_judged
+    ,paper,3,3.00,,not_judged
+
+    """
+  expect_table("-w 'your  income' -q form --skip-code 'no\u{a0}answer'", input, listed)
+}
+
 test "a mistake in the command exits with 2" with scenarios {
   with_tool(() => {
     expect run_command("in.csv -q form")
