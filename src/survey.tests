@@ -30,6 +30,61 @@ test "spaces and the encoding of an accent don't split a category" {
   expect rows_of(read(text, both, [])) == ["caf\u{e9} 1,\n2: 2"]
 }
 
+// These are Unicode's White_Space characters, written out so as not to lean on the library.
+fn is_white_space(char: Char) -> Bool {
+  char is '\t'..='\r' | ' ' | '\u{85}' | '\u{a0}' | '\u{1680}' | '\u{2000}'..='\u{200a}'
+    or char is '\u{2028}' | '\u{2029}' | '\u{202f}' | '\u{205f}' | '\u{3000}'
+}
+
+test "white space becomes a space, two marks are dropped, and every other character stays" {
+  plane = each(0..17)
+  for code in plane * 0x10000..(plane + 1) * 0x10000 {
+    char = Char.of(u32(code)) else continue
+    cleaned = normalized("1{char}2")
+    if is_white_space(char) {
+      expect cleaned == "1 2"
+    } else if char is '\u{200b}' | '\u{feff}' {
+      expect cleaned == "12"
+    } else {
+      expect cleaned == unicode.nfc("1{char}2")
+    }
+  }
+}
+
+// What someone might type. A piece's `meaning` is what a reader sees of it.
+table Piece | typed: Str | meaning: Str {
+  letter    | "e"        | "e"
+  accent    | "\u{301}"  | "\u{301}"
+  joiner    | "\u{200c}" | "\u{200c}"
+  space     | " "        | " "
+  tab       | "\t"       | " "
+  new_line  | "\r\n"     | " "
+  no_break  | "\u{a0}"   | " "
+  no_width  | "\u{200b}" | ""
+  mark      | "\u{feff}" | ""
+}
+
+fn typed(pieces: [Piece]) -> Text { pieces.map(piece => Text(piece.typed)).join("") }
+
+fn meaning(pieces: [Piece]) -> Text {
+  var text = pieces.map(piece => Text(piece.meaning)).join("")
+  while text.contains("  ") { text = text.replace("  ", " ") }
+  text.trim().replace("e\u{301}", "\u{e9}")
+}
+
+test "answers are counted by their words, however they're spaced" (cells: List<List<Piece>>) {
+  var text = "a,b\n", wanted = Map<List<Answer>, Int>()
+  for cell in cells {
+    text.add("\"{typed(cell)}\",x\n")
+    words = meaning(cell)
+    wanted.increment([if words == "" { :skipped } else { :given(words) }, :given("x")])
+  }
+
+  tally = read(text, both, [])
+  expect tally.responses == cells.size and tally.counts.size == wanted.size
+  for response, count in tally.counts { expect wanted.get(response) == count }
+}
+
 test "a name may be repeated only among the columns that aren't counted" {
   expect read("a,other,b,other\n1,2,3,4\n", both, []).responses == 1
   expect read("a,b,a\n1,2,3\n", both, []) fails SurveyError.repeated_column("a")

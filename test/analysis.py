@@ -11,13 +11,21 @@ import subprocess
 import model
 import svg
 
-NAMES = ["age", "form", "income", "language", "region"]
-SKIPS = ["", " ", "NA", " 99"]
+NAMES = ["age", "form", "your income", "first language", "region"]
+SKIPS = ["", " ", "NA", " 99", "no answer"]
+SPACES = [" ", "  ", "\t", "\r\n", "\u00a0", "\u3000", " \u200b "]
+
+
+def respelled(rng, text):
+    """Returns a text that reads the same, with any white space and perhaps a mark that has no width."""
+    at = rng.randint(0, len(text))
+    marked = text[:at] + rng.choice(["", "", "\u200b", "\ufeff"]) + text[at:]
+    return marked.replace(" ", rng.choice(SPACES))
 
 
 def random_rows(rng, has_empty_cells):
     """Returns rows with a cell for each of NAMES. Some questions have one answer, or no skip."""
-    choices = [rng.sample(["", "no", "skipped", "yes"], rng.choice([1, 2, 2, 3])) for _ in NAMES]
+    choices = [rng.sample(["", "no", "skipped", "yes I do"], rng.choice([1, 2, 2, 3])) for _ in NAMES]
     repeats = [1, 2, 5, 9, 30] + ([0] * 5 if has_empty_cells else [])
     rows = [cell for cell in itertools.product(*choices) for _ in range(rng.choice(repeats))]
     rows.append(tuple(answers[0] for answers in choices))
@@ -26,12 +34,12 @@ def random_rows(rng, has_empty_cells):
 
 
 def write(rng, rows):
-    """Saves the rows with their columns in any order, and their skips spelled in any way."""
+    """Saves the rows with their columns in any order, and their names, answers and skips spelled in any way."""
     columns = rng.sample(range(len(NAMES)), len(NAMES))
     with open("in.csv", "w", newline="", encoding="utf-8") as file:
         out = csv.writer(file, delimiter=rng.choice(",;\t|"))
-        out.writerow(NAMES[at] for at in columns)
-        out.writerows([row[at] or rng.choice(SKIPS) for at in columns] for row in rows)
+        out.writerow(respelled(rng, NAMES[at]) for at in columns)
+        out.writerows([respelled(rng, row[at] or rng.choice(SKIPS)) for at in columns] for row in rows)
 
 
 def run(options):
@@ -89,9 +97,9 @@ def check(rng):
     whether = [at for at in asked if rng.random() < 0.2]
     accepted = [rng.sample(range(len(asked)), rng.randint(1, min(3, len(asked)))) for _ in range(rng.randint(0, 4))]
     minimum = rng.choice([1, 5, 12.5])
-    options = [f"--{'whether' if at in whether else 'question'}={NAMES[at]}" for at in asked]
-    options += [f"--accept={','.join(names[at] for at in group)}" for group in accepted]
-    options += [f"--min-expected={minimum}"]
+    options = [f"--{'whether' if at in whether else 'question'}={respelled(rng, NAMES[at])}" for at in asked]
+    options += ["--accept=" + ",".join(f'"{respelled(rng, names[at])}"' for at in group) for group in accepted]
+    options += [f"--min-expected={minimum}", f"--skip-code={respelled(rng, 'no answer')}"]
 
     # With three relationships, empty cells can make a fit creep, and the model would be too slow.
     # src/fit.tests has those tables.
