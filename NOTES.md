@@ -4,13 +4,11 @@
 1. Should a white tile with a huge count be pointed out? If all 4 Polish speakers among 1,004 people skip
    a question that 1% of the others skip, the heading says "No surprises among the tiles that could be
    judged". The spec forbids shading it, but the heading could mention it.
-2. Should answers that differ only in inner spaces, line breaks or invisible characters be one category?
-   They're separate now, and their labels look the same. A cell with just a zero-width space is an answer.
-3. Should a row that repeats the header be refused? Joining two exports leaves one, and it now counts as a
+2. Should a row that repeats the header be refused? Joining two exports leaves one, and it now counts as a
    response, with no warning.
-4. Should there be a limit on tiles? Two columns of 1,200 ids make a 290 MB picture, and four run out of
+3. Should there be a limit on tiles? Two columns of 1,200 ids make a 290 MB picture, and four run out of
    memory. A limit could name the column instead.
-5. Should the picture say when the fit settled for a thousandth (see below)? It's silent now. That changed
+4. Should the picture say when the fit settled for a thousandth (see below)? It's silent now. That changed
    a verdict in about 1 of 900 random sparse surveys.
 
 ## Rules that must always hold
@@ -24,6 +22,8 @@
 8. Answers that differ only in one number stand in the order of its value, in the picture and the table
    alike. README.md says how a number is read.
 9. Ordering never merges or respells answers, or changes a tile's count.
+10. Answers that differ only in the kind or amount of white space between their words are one category, and
+    no response is lost by that.
 
 ## Other rules
 - A surprise is a Pearson residual of 2 or more either way, with a darker shade from 4. Nothing corrects
@@ -47,10 +47,10 @@
   order is the one given.
 - When the order is chosen, a question that everyone answered alike is split last.
 - A question's categories are the answers that occur, so it has no skipped category if nobody skipped it.
-- Answers and column names are trimmed, and compared in Unicode's composed form. Case matters.
+- Two columns whose names are the same once they're cleaned stop the run, if that name is a question.
 - Cells may be separated by commas, semicolons, tabs or bars. A blank line isn't a response, but a row of
   blank cells is. A row with too few or too many cells stops the run, and so does having no responses.
-- `--accept` is a row of CSV, so a name with a comma in it goes in double quotes.
+- `--accept` is a row of CSV, so a name with a comma or a line break in it goes in double quotes.
 - `--out` may not be the input file, even as `< FILE`. Which file feeds a pipe can't be known.
 - The first split is across and is labeled on top. The next are labeled left, bottom, right, and so on.
 - The picture grows with the number of tiles. A label is cut at 36 columns and a question's name at 64, but

@@ -38,6 +38,18 @@ or a file that can't be read or written. Ten million responses take about a seco
 a tile, and a million tiles take about 700 MB, so splitting by columns of ids or free text can run out of
 memory (exit 102).
 
+## How text is cleaned
+Answers, skip codes, and column names in the header and in options are all cleaned by one rule. The picture
+and `--table` show the cleaned text, and a cell with nothing left is a skip.
+
+1. Each zero-width space (U+200B) and byte order mark (U+FEFF) is dropped.
+2. Each run of Unicode white space, which includes tabs, line breaks and no-break spaces, becomes one plain
+   space.
+3. The text is trimmed, and its accents are composed (NFC).
+
+Every other character stays, since joiners such as U+200C are part of Persian spelling. So other invisible
+characters still keep answers apart, and so does case.
+
 ## The order of the answers
 The picture and `--table` put answers in the same order. They're compared from left to right, as numbers
 and the text between them. A number comes before text, case is ignored, and the skip is last.
@@ -59,8 +71,8 @@ up, accepts good input and writes the results out faithfully is only tested.
 - Each row below the header is one response, and the tiles' counts add up exactly to the number of them.
   Choosing the separator is only tested.
 - Each answer is read from below its own column's name. It's a skip exactly when it's blank or a skip code,
-  and otherwise keeps its spelling, or becomes "answered" under `--whether`. Trimming the text and
-  composing its accents first are only tested.
+  and otherwise keeps its spelling, or becomes "answered" under `--whether`. Cleaning the text first is only
+  tested.
 - Each response is in exactly one tile, the one with its own answers and skips, and a tile counts no other
   response. A question's categories are just those that occur, once each.
 - Sorting a question's answers never merges, respells or loses one. The order that it gives is only tested.
@@ -86,6 +98,8 @@ thousandth of a response.
   part of the rounds that are allowed.
 - **The whole command:** a script runs random surveys and options, and compares the table, the tooltips'
   numbers and the stated assumptions with a plain model. Another checks that `--out` spares the input.
+- **Cleaning:** every Unicode character is tried between two others, and generated answers have to be
+  counted by their words, however they're spaced.
 - **The picture:** a script reads the SVG back. Each tile's area is its count on one scale, no tile covers
   another, and each has its own color and printed count. Each label stands by the tiles that have its
   answer, the outline is on the surprise that the heading names, and the legend's colors match its words.

@@ -26,11 +26,29 @@ pub SurveyError is Shown {
   }
 }
 
-// Returns the form in which names and answers are compared. Two forms may encode an accent
-// differently, and that shouldn't make two categories that look alike.
+// Returns the form in which names and answers are compared. Two forms may space their words or
+// encode an accent differently, and that shouldn't make two categories that look alike.
 pub fn normalized(text: Str) -> Text {
-  trimmed = unicode.trim(text)
-  if trimmed.is_ascii() { trimmed } else { unicode.nfc(trimmed) }
+  if is_plainly_spaced(text) { return composed(text) }
+  visible = text.replace("\u{200b}", "").replace("\u{feff}", "")
+  composed(unicode.words(visible).join(" "))
+}
+
+// Whether a text has no mark to drop, and no white space but single spaces between its words.
+// Nearly every cell is like that, and checking one is much quicker than rebuilding it.
+fn is_plainly_spaced(text: Str) -> Bool {
+  var previous: Char = ' '
+  for char in text.chars {
+    if char is '\u{200b}' | '\u{feff}' { return false }
+    if char.is_space() and (char != ' ' or previous == ' ') { return false }
+    previous = char
+  }
+
+  previous != ' ' or text.is_empty()
+}
+
+fn composed(text: Str) -> Text {
+  if text.is_ascii() { text } else { unicode.nfc(text) }
 }
 
 // Counts every row. A cell is a skip if it's blank, or one of `skip_codes`.

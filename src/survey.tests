@@ -27,7 +27,7 @@ test "a question can be reduced to whether it was answered" {
 
 test "spaces and the encoding of an accent don't split a category" {
   text = " a , b\ncaf\u{e9},\"1,\n2\"\n cafe\u{301}\u{a0},\"1,\n2\"\n"
-  expect rows_of(read(text, both, [])) == ["caf\u{e9} 1,\n2: 2"]
+  expect rows_of(read(text, both, [])) == ["caf\u{e9} 1, 2: 2"]
 }
 
 // These are Unicode's White_Space characters, written out so as not to lean on the library.

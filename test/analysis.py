@@ -69,9 +69,10 @@ def in_words(names):
     return f"{', '.join(names[:-1])} and {names[-1]}"
 
 
-def check_order(picture, names):
+def check_order(picture, total, names):
     assert all(list(tile.answers) == names for tile in picture.tiles), (picture.heading, names)
-    assert f"responses by {in_words(names)} Expected" in picture.heading, (picture.heading, names)
+    title = f"{total:,} response{'' if total == 1 else 's'} by {in_words(names)}"
+    assert picture.heading.startswith(f"{title} Expected"), (picture.heading, title)
 
 
 def check_assumptions(picture, groups):
@@ -111,8 +112,8 @@ def check(rng):
 
     check_table(options, names, counts, expected, minimum)
     picture = svg.Picture(run(options))
-    check_order(picture, [names[at] for at in model.best_order(counts, expected, minimum)])
-    check_order(svg.Picture(run(options + ["--keep-order"])), names)
+    check_order(picture, len(rows), [names[at] for at in model.best_order(counts, expected, minimum)])
+    check_order(svg.Picture(run(options + ["--keep-order"])), len(rows), names)
     check_assumptions(picture, [[names[at] for at in group] for group in accepted])
     check_tooltips(picture, names, counts, expected, minimum)
 
