@@ -343,6 +343,40 @@ test "names and skip codes are cleaned too, and a joiner is an answer" with scen
   expect_table("-w 'your  income' -q form --skip-code 'no\u{a0}answer'", input, listed)
 }
 
+test "a repeated header is refused, and nothing is written" with scenarios {
+  plain = "language,form\nEnglish,paper\nPolish,paper\nlanguage,form\nEnglish,online\n"
+  respelled =
+    "\u{feff}id,income,age\r\n1,low,30\r\n2,,41\r\n\r\n\u{feff}id, income ,\"age\"\r\n3,high,\r\n"
+  with_tool(() => {
+    expect run_command("-q language -q form --table", input: plain)
+      == refusal(1, "line 4: this line repeats the header")
+    expect run_command("-w income -w age", input: respelled)
+      == refusal(1, "line 5: this line repeats the header")
+    expect run_command("-q language -q form -o out", input: plain).exit_code == 1
+    expect read_file("out") is none
+  })
+}
+
+test "a row that's only partly like the header is a response" with scenarios {
+  input = "id,language,form\n1,language,form\nid,Language,form\n"
+  listed = """
+    language,form,count,expected,residual,verdict
+    Language,form,1,1.00,,not_judged
+    language,form,1,1.00,,not_judged
+
+    """
+  expect_table("-q language -q form", input, listed)
+}
+
+test "a repeated header is named even if it starts with a byte order mark and a quote"
+    with scenarios {
+  export = "\u{feff}\"a\",\"your\r\nform\"\r\n\"1\",\"paper\"\r\n"
+  with_tool(() => {
+    expect run_command("-q a -q 'your form'", input: export + export)
+      == refusal(1, "line 4: this line repeats the header")
+  })
+}
+
 test "a mistake in the command exits with 2" with scenarios {
   with_tool(() => {
     expect run_command("in.csv -q form")
