@@ -368,6 +368,27 @@ test "a row that's only partly like the header is a response" with scenarios {
   expect_table("-q language -q form", input, listed)
 }
 
+test "a row is refused just when every one of its cells is its column's name" with scenarios {
+  // The first two of each column's spellings are its name.
+  spellings = [
+    ["id", "\u{feff}\"id\"", "ID", ""],
+    ["caf\u{e9}", "cafe\u{301} ", "cafe", "id"],
+    ["a b", "\"a\n\u{200b}b\"", "ab", "a b\u{200c}"],
+  ]
+  picks = [each(0..4), each(0..4), each(0..4)]
+  row = List.filled_by(3, at => Text(spellings[at][picks[at]])).join(",")
+  with_tool(() => {
+    result = run_command("-q 'a b' -w id", input: " id,caf\u{e9},a  b\n1,\"2\n\",3\n\n{row}\n4,5,6")
+    if picks.all(pick => pick < 2) {
+      expect result == refusal(1, "line 5: this line repeats the header")
+    } else if picks[0] == 1 {
+      expect result.exit_code == 1 and result.stderr.contains("contains a quote, on line 5")
+    } else {
+      expect result.exit_code == 0 and result.stdout.contains(">3 responses by ")
+    }
+  })
+}
+
 test "a repeated header is named even if it starts with a byte order mark and a quote"
     with scenarios {
   export = "\u{feff}\"a\",\"your\r\nform\"\r\n\"1\",\"paper\"\r\n"

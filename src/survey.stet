@@ -65,6 +65,11 @@ pub fn read(text: Str, columns: [Column], skip_codes: [Text]) -> Tally {
     result.names == form.names and is_tally_of(result, form, rows[1..])
   }
 
+  // No row that's counted repeats the header.
+  claim if succeeds and csv.rows(text, separator_for(text, columns)) returns rows {
+    every row in rows[1..] { not reads_alike(row, rows[0]) }
+  }
+
   // The header is checked here, and not by the reader, since columns that aren't counted may share
   // a name.
   separator = separator_for(text, columns)
@@ -105,6 +110,10 @@ spec fn is_tally_of(tally: Tally, form: Form, rows: [List<Text>]) -> Bool {
   every response: List<Answer> {
     (tally.counts.get(response) else 0) == rows.count(row => form.response_in(row) == response)
   }
+}
+
+spec fn reads_alike(row: [Text], other: [Text]) -> Bool {
+  row.size == other.size and every at, cell in row { normalized(cell) == normalized(other[at]) }
 }
 
 // How to read a row, given the header.
