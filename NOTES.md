@@ -4,11 +4,9 @@
 1. Should a white tile with a huge count be pointed out? If all 4 Polish speakers among 1,004 people skip
    a question that 1% of the others skip, the heading says "No surprises among the tiles that could be
    judged". The spec forbids shading it, but the heading could mention it.
-2. Should a row that repeats the header be refused? Joining two exports leaves one, and it now counts as a
-   response, with no warning.
-3. Should there be a limit on tiles? Two columns of 1,200 ids make a 290 MB picture, and four run out of
+2. Should there be a limit on tiles? Two columns of 1,200 ids make a 290 MB picture, and four run out of
    memory. A limit could name the column instead.
-4. Should the picture say when the fit settled for a thousandth (see below)? It's silent now. That changed
+3. Should the picture say when the fit settled for a thousandth (see below)? It's silent now. That changed
    a verdict in about 1 of 900 random sparse surveys.
 
 ## Rules that must always hold
@@ -24,6 +22,7 @@
 9. Ordering never merges or respells answers, or changes a tile's count.
 10. Answers that differ only in the kind or amount of white space between their words are one category, and
     no response is lost by that.
+11. A repeated header is never counted as a response.
 
 ## Other rules
 - A surprise is a Pearson residual of 2 or more either way, with a darker shade from 4. Nothing corrects

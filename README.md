@@ -15,7 +15,10 @@ Open the file in a browser, and point at a tile for its numbers. The strongest s
 English speakers of 65 and over skipped the question on paper, where about 19 were expected. A ring
 marks an empty combination, and a white tile had too few expected responses to judge.
 
-The input is UTF-8 CSV, from a file or standard input, with a header and a row for each response.
+The input is UTF-8 CSV, from a file or standard input, with a header and a row for each response. A row
+that repeats the header, as joining two exports leaves, stops the run. That's one in which every cell, in the
+columns that aren't split too, is the name above it once both are cleaned. If a true response looks like that,
+as it can under the header `1,2`, rename a column.
 
 | Option | What it does |
 |-|-|
@@ -70,6 +73,8 @@ These are about the steps from the CSV to the tiles, when they finish. That the 
 up, accepts good input and writes the results out faithfully is only tested.
 - Each row below the header is one response, and the tiles' counts add up exactly to the number of them.
   Choosing the separator is only tested.
+- A row that repeats the header is never counted: the input is refused. That no other row is taken for the
+  header, and the line number in the message, are only tested.
 - Each answer is read from below its own column's name. It's a skip exactly when it's blank or a skip code,
   and otherwise keeps its spelling, or becomes "answered" under `--whether`. Cleaning the text first is only
   tested.

@@ -12,6 +12,7 @@ pub type SurveyError =
   | unknown_column(name: Text, header: List<Text>)
   | repeated_column(name: Text)
   | wrong_cell_count(line: Int, found: Int, wanted: Int)
+  | repeated_header(line: Int)
 
 pub SurveyError is Shown {
   fn text(self) -> LogLine {
@@ -22,6 +23,7 @@ pub SurveyError is Shown {
       :wrong_cell_count(line, found, wanted) => {
         "line {line}: expected {wanted} cells, as in the header, but found {found}"
       }
+      :repeated_header(line) => "line {line}: this line repeats the header"
     }
   }
 }
@@ -76,13 +78,14 @@ pub fn read(text: Str, columns: [Column], skip_codes: [Text]) -> Tally {
   var reader = csv.reader(text, separator)
   if not reader.next() { fail SurveyError.no_header }
   form = Form(reader.row, columns, skip_codes)
+  header_as_response = form.response_in(reader.row)
   width = reader.row.size
   spec header = reader.row
   spec table = cells_in(text, separator)
   prove if csv.rows(text, separator) returns rows { rows[0] == header }
 
   var tally = Tally(form.names)
-  while reader.next() {
+  while next_row(edit reader, text, separator, form) {
     invariant reader.separator_byte() == separator and not reader.is_exact()
     invariant tally.responses + 1 <= table.size
       and csv.table_of(reader.remaining(), separator) == table[tally.responses + 1..]
@@ -90,15 +93,51 @@ pub fn read(text: Str, columns: [Column], skip_codes: [Text]) -> Tally {
       is_tally_of(tally, form, rows[1..tally.responses + 1])
     }
 
+    invariant if csv.rows(text, separator) returns rows {
+      every row in rows[1..tally.responses + 1] { not reads_alike(row, header) }
+    }
+
     prove if csv.rows(text, separator) returns rows { rows[tally.responses + 1] == reader.row }
     if reader.row.size != width {
       fail SurveyError.wrong_cell_count(reader.line, reader.row.size, width)
     }
 
-    tally.add(form.response_in(reader.row))
+    // Comparing the answers first is only for speed.
+    response = form.response_in(reader.row)
+    if response == header_as_response and form.is_header(reader.row) {
+      fail SurveyError.repeated_header(reader.line)
+    }
+
+    tally.add(response)
   }
 
   tally
+}
+
+// An export may begin with a byte order mark and then a quote, which is only valid at the start of
+// a file. So before a line is blamed for a stray quote, it's read as if a file began there.
+inline fn next_row(
+  edit reader: csv.Reader,
+  text: Str,
+  separator: csv.Separator,
+  form: Form,
+) -> Bool {
+  reader.next() catch e {
+    if first_row_from(text, e.line, separator) is some(row) and form.is_header(row) {
+      fail SurveyError.repeated_header(e.line)
+    }
+
+    fail e
+  }
+}
+
+// Returns the first row of a file that begins at this line, or none if that's missing or malformed.
+fn first_row_from(text: Str, line: Int, separator: csv.Separator) -> List<Text>? {
+  var rest = text
+  for _ in 1..line { rest = try rest.cut('\n').1 }
+  var reader = csv.reader(rest, separator)
+  has_row = reader.next() catch _ { false }
+  if has_row { reader.row } else { none }
 }
 
 // The rows of cells in a text, as the csv library defines them.
@@ -117,7 +156,13 @@ spec fn reads_alike(row: [Text], other: [Text]) -> Bool {
 }
 
 // How to read a row, given the header.
-data Form { columns: List<Column>, names: List<Text>, places: List<Int>, skip_codes: List<Text> }
+data Form {
+  header: List<Text>,
+  columns: List<Column>,
+  names: List<Text>,
+  places: List<Int>,
+  skip_codes: List<Text>,
+}
 
 fn Form.new(header_row: [Text], columns: [Column], skip_codes: [Text]) -> Form {
   // Each column is read from below its own name.
@@ -136,14 +181,32 @@ fn Form.new(header_row: [Text], columns: [Column], skip_codes: [Text]) -> Form {
       and every at, code in skip_codes { result.skip_codes[at] == normalized(code) }
   }
 
+  claim if succeeds {
+    result.header.size == header_row.size
+      and every at, name in header_row { result.header[at] == normalized(name) }
+  }
+
   header = header_row.map(name => normalized(name))
   places = columns.map(column => place_in(header, column.name))
   Form {
+    header,
     columns,
     names: places.map(place => header[place]),
     places,
     skip_codes: skip_codes.map(code => normalized(code)),
   }
+}
+
+fn Form.is_header(self, row: [Text]) -> Bool {
+  claim result
+    == (row.size == @header.size and every at, cell in row { normalized(cell) == @header[at] })
+
+  if row.size != @header.size { return false }
+  for at, cell in row {
+    if normalized(cell) != @header[at] { return false }
+  }
+
+  true
 }
 
 fn Form.response_in(self, row: [Text]) -> List<Answer> {
@@ -165,9 +228,9 @@ fn separator_for(text: Str, columns: [Column]) -> csv.Separator {
   guess = csv.guess_separator(text)
   candidates: List<csv.Separator> = [guess, ',', ';', '\t', '|']
   for separator in candidates {
-    var reader = csv.reader(text, separator)
-    _ = reader.next() catch _ { continue }  // A quoted name is malformed with a wrong separator.
-    header = reader.row.map(name => normalized(name))
+    // A quoted name is malformed with a wrong separator.
+    row = first_row_from(text, 1, separator) else continue
+    header = row.map(name => normalized(name))
     if columns.all(column => header.has(normalized(column.name))) { return separator }
   }
 
