@@ -398,6 +398,49 @@ test "a repeated header is named even if it starts with a byte order mark and a 
   })
 }
 
+// Returns the lines of the heading that say what was found.
+fn findings(svg: Str) -> List<Text> {
+  svg.lines()
+    .filter(line => line.contains("font-size='14'"))
+    .map(line => Text((line.cut('>').1 else panic("it's a tag")).trim_suffix("</text>")))
+}
+
+test "the heading names a white tile that's worth a look, and the table doesn't" with scenarios {
+  input = "language,income\n" + "English,low\n".repeat(99) + "English,\n" + "Polish,\n".repeat(4)
+  listed = """
+    language,income,count,expected,residual,verdict
+    English,answered,99,95.19,0.39,as_expected
+    English,,1,4.81,,not_judged
+    Polish,answered,0,3.81,,not_judged
+    Polish,,4,0.19,,not_judged
+
+    """
+  expect_table("-q language -w income", input, listed)
+  with_tool(() => {
+    drawn = run_command("-q language -w income", input: input).stdout
+    expect findings(drawn) == [
+      "No surprises among the tiles that could be judged.",
+      "Too few expected to judge, but worth a look — language: Polish, income: (skipped)",
+      "4 responses, 0.19 expected",
+    ]
+    expect not drawn.contains("id='strongest'")
+  })
+}
+
+test "4 responses are worth a look against 0.25 expected, and not against 0.26" with scenarios {
+  rare = "a,b\n" + "2,y\n".repeat(4)
+  options = "-q a -q b --min-expected 100"
+  with_tool(() => {
+    expect findings(run_command(options, input: rare + "1,x\n".repeat(60)).stdout) == [
+      "Every expected count is too small to judge.",
+      "Too few expected to judge, but worth a look — a: 2, b: y",
+      "4 responses, 0.25 expected",
+    ]
+    expect findings(run_command(options, input: rare + "1,x\n".repeat(58)).stdout)
+      == ["Every expected count is too small to judge."]
+  })
+}
+
 test "a mistake in the command exits with 2" with scenarios {
   with_tool(() => {
     expect run_command("in.csv -q form")
