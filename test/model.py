@@ -49,15 +49,28 @@ def verdict(count, expected, minimum=5):
     return ("far_" if strength >= 4 else "") + ("more" if count > expected else "fewer")
 
 
+def first_largest(strengths):
+    top = max(strengths.values(), default=None)
+    return next((cell for cell in strengths if math.isclose(strengths[cell], top, rel_tol=1e-6)), None)
+
+
 def strongest_surprise(counts, expected, minimum=5):
     """Of equals, returns the one that's first in `expected`."""
-    strengths = {
+    return first_largest({
         cell: abs(residual(counts[cell], value))
         for cell, value in expected.items()
         if verdict(counts[cell], value, minimum) not in ("as_expected", "not_judged")
+    })
+
+
+def most_worth_a_look(counts, expected, minimum=5):
+    """Of equals, returns the one that's first in `expected`."""
+    excesses = {
+        cell: math.sqrt(counts[cell]) - math.sqrt(round(value, 6))
+        for cell, value in expected.items()
+        if verdict(counts[cell], value, minimum) == "not_judged"
     }
-    top = max(strengths.values(), default=None)
-    return next((cell for cell in strengths if math.isclose(strengths[cell], top, rel_tol=1e-6)), None)
+    return first_largest({cell: excess for cell, excess in excesses.items() if excess >= 1.5})
 
 
 def best_order(counts, expected, minimum):

@@ -137,13 +137,28 @@ def check_labels(picture, order):
         assert outward * bands[inner].heading.start[across] < outward * bands[outer].labels[0].bracket[0][across]
 
 
+def check_findings(picture, strongest, worth_a_look):
+    """The heading ends with the strongest surprise, if any, and then the white tile that's most worth a look."""
+
+    def described(tile):
+        return ", ".join(f"{question}: {answer}" for question, answer in tile.answers.items()) + " " + tile.numbers
+
+    if strongest:
+        wanted = f"Strongest surprise, outlined — {described(strongest)}"
+    elif all(tile.verdict == SHADES["not_judged"].words for tile in picture.tiles):
+        wanted = "Every expected count is too small to judge."
+    else:
+        wanted = "No surprises among the tiles that could be judged."
+    if worth_a_look:
+        wanted += f" Too few expected to judge, but worth a look — {described(worth_a_look)}"
+    assert picture.heading.endswith(f". {wanted}"), (picture.heading, wanted)
+
+
 def check_outline(picture, strongest):
-    """The heading names the strongest surprise, and the outline is around that tile alone."""
+    """The outline is around the strongest surprise alone."""
     if strongest is None:
         assert picture.outline is None and "outlined" not in picture.heading, picture.heading
         return
-    answers = ", ".join(f"{question}: {answer}" for question, answer in strongest.answers.items())
-    assert picture.heading.endswith(f"outlined — {answers} {strongest.numbers}"), picture.heading
     assert picture.outline.attributes["fill"] == "none"
     assert math.dist(svg.center(picture.outline), svg.center(strongest.mark)) < 0.02, strongest
     assert [tile for tile in picture.tiles if svg.surrounds(picture.outline, tile.mark)] == [strongest]
@@ -163,7 +178,10 @@ def check_legend(picture):
 
 
 def check(names, rows):
-    """Accepts a relationship among all but the last question, whose fit has a formula."""
+    """Accepts a relationship among all but the last question, whose fit has a formula.
+
+    Returns whether there's a surprise, and whether a tile is worth a look.
+    """
     picture = draw(names, rows, ["--accept", ",".join(names[:-1])])
     answers = [tuple(answer or "(skipped)" for answer in row) for row in rows]
     counts = collections.Counter(answers)
@@ -180,8 +198,13 @@ def check(names, rows):
     check_nothing_is_hidden(picture)
     check_splits(picture.tiles, order)
     check_labels(picture, order)
-    check_outline(picture, tiles.get(model.strongest_surprise(counts, expected)))
+    strongest = tiles.get(model.strongest_surprise(counts, expected))
+    worth_a_look = tiles.get(model.most_worth_a_look(counts, expected))
+    check_findings(picture, strongest, worth_a_look)
+    check_outline(picture, strongest)
     check_legend(picture)
+    assert order == [names[at] for at in model.best_order(counts, expected, 5)], order
+    return strongest is not None, worth_a_look is not None
 
 
 def check_long_names(rng):
@@ -220,6 +243,16 @@ def random_rows(rng, question_count, row_count):
 rng = random.Random(1)
 for question_count, row_count, _ in itertools.product([2, 3, 4, 5], [1, 30, 3000], range(5)):
     check(["a", "b<", "c", "d", "e"][:question_count], random_rows(rng, question_count, row_count))
+
+# A few people who all answer alike make a large white tile. Two such groups of one size often tie.
+kinds = set()
+for question_count, _ in itertools.product([2, 3], range(40)):
+    rows = list(itertools.product(CHOICES[:2], repeat=question_count)) * 20
+    rows += [rng.choice(rows)] * rng.choice([0, 60])
+    for rare in zip(*(rng.sample(["日本語", ""], 2) for _ in range(question_count))):
+        rows += [rare] * rng.choice([2, 3, 4, 4, 9])
+    kinds.add(check(["a", "b", "c"][:question_count], rows))
+assert len(kinds) == 4, kinds
 
 # The picture grows with the number of tiles, so that a crowd of them still has room for its counts.
 picture = draw(["a", "b"], list(itertools.product(range(60), repeat=2)), [])
