@@ -1,12 +1,9 @@
 # Notes
 
 ## Open questions
-1. Should a white tile with a huge count be pointed out? If all 4 Polish speakers among 1,004 people skip
-   a question that 1% of the others skip, the heading says "No surprises among the tiles that could be
-   judged". The spec forbids shading it, but the heading could mention it.
-2. Should there be a limit on tiles? Two columns of 1,200 ids make a 290 MB picture, and four run out of
+1. Should there be a limit on tiles? Two columns of 1,200 ids make a 290 MB picture, and four run out of
    memory. A limit could name the column instead.
-3. Should the picture say when the fit settled for a thousandth (see below)? It's silent now. That changed
+2. Should the picture say when the fit settled for a thousandth (see below)? It's silent now. That changed
    a verdict in about 1 of 900 random sparse surveys.
 
 ## Rules that must always hold
@@ -23,6 +20,7 @@
 10. Answers that differ only in the kind or amount of white space between their words are one category, and
     no response is lost by that.
 11. A repeated header is never counted as a response.
+12. A tile that's worth a look is never shaded or outlined as a surprise.
 
 ## Other rules
 - A surprise is a Pearson residual of 2 or more either way, with a darker shade from 4. Nothing corrects
@@ -41,7 +39,8 @@
 - Expected counts are rounded to six decimal places before they're judged, and are printed with two. So
   4.996 reads as 5.00 but isn't judged, and a residual of 1.996 reads as 2.00 but isn't shaded.
 - Of equally strong surprises, the first in `--table` is the strongest. Residuals that agree to one
-  part in a million are equally strong, so that rounding doesn't decide.
+  part in a million are equally strong, so that rounding doesn't decide. Ties between the excesses of
+  tiles that are worth a look go the same way.
 - Of equally good orders, the one that keeps the earlier questions first is used. With no surprise, the
   order is the one given.
 - When the order is chosen, a question that everyone answered alike is split last.

@@ -15,6 +15,10 @@ Open the file in a browser, and point at a tile for its numbers. The strongest s
 English speakers of 65 and over skipped the question on paper, where about 19 were expected. A ring
 marks an empty combination, and a white tile had too few expected responses to judge.
 
+A white tile is *worth a look* if the square root of its count exceeds that of its expected count by 1.5 or
+more, as with 4 responses against 0.25 expected. The heading names the one with the largest excess. It stays
+white, isn't outlined, and has no say in the splitting order.
+
 The input is UTF-8 CSV, from a file or standard input, with a header and a row for each response. A row
 that repeats the header, as joining two exports leaves, stops the run. That's one in which every cell, in the
 columns that aren't split too, is the name above it once both are cleaned. If a true response looks like that,
@@ -90,6 +94,9 @@ up, accepts good input and writes the results out faithfully is only tested.
   blue or orange shade. Every other tile is judged by its own residual: 2 or more means blue and −2 or less
   orange, dark from 4 either way. The residual's formula, that a tile gets its own expected count from the
   fit, and writing the shade into the SVG, are only tested.
+- A tile is picked as worth a look whenever one meets that rule, and the one that's picked meets it. Such a
+  tile is given the white shade, and is never picked as the strongest surprise. That the pick has the largest
+  excess, and writing the heading and the outline, are only tested.
 - A marker is chosen for each empty combination, and a box for each other one. That the marker has no
   area is only tested.
 
@@ -108,8 +115,8 @@ thousandth of a response.
 - **The picture:** a script reads the SVG back. Each tile's area is its count on one scale, no tile covers
   another, and each has its own color and printed count. Each label stands by the tiles that have its
   answer, the outline is on the surprise that the heading names, and the legend's colors match its words.
-  Cutting long names never makes two labels the same. How wide the text is depends on the viewer's font,
-  and is only roughly checked.
+  The heading names the same tile as worth a look as a model does. Cutting long names never makes two labels
+  the same. How wide the text is depends on the viewer's font, and is only roughly checked.
 - **The order of the answers:** against the exact values of generated numbers. A script also compares the
   table and the picture with a model of the rule, and checks each answer's spelling and count.
 - **The splitting order:** which surprise is strongest, and that no other order of up to five questions

@@ -33,6 +33,11 @@ claim every verdict: Verdict {
     and (shade_for(verdict) is :dark_blue | :dark_orange) == (verdict is :far_more | :far_fewer)
 }
 
+// A tile that's worth a look stays white.
+claim every tile: Tile {
+  if tile.is_worth_a_look() { shade_for(tile.verdict) is :white }
+}
+
 pub type Mark = box(Shade) | marker(Shade)
 
 pub fn mark_for(tile: Tile) -> Mark {

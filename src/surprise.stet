@@ -5,6 +5,7 @@ pub type MinExpected = F64 where it >= 1.0, "must be at least 1"
 
 pub const mild_residual = 2.0
 pub const strong_residual = 4.0
+const notable_excess = 1.5
 
 pub table Verdict | is_surprise: Bool | label: Str {
   far_more        | true              | "far more than expected"
@@ -57,6 +58,16 @@ pub fn Tile.residual(self) -> F64? {
   if @verdict is :not_judged { none } else { residual(@count, @expected) }
 }
 
+// Whether a tile has too few expected to judge, and yet far more responses than that.
+pub fn Tile.is_worth_a_look(self) -> Bool {
+  claim result == (@verdict is :not_judged and F64(@count).sqrt() - @expected.sqrt() >= 1.5)
+
+  @verdict is :not_judged and @excess() >= notable_excess
+}
+
+// Unlike a residual, this doesn't blow up as the expected count nears zero.
+fn Tile.excess(self) -> F64 { F64(@count).sqrt() - @expected.sqrt() }
+
 fn verdict_for(deviations: F64) -> Verdict {
   claim is_verdict_for(result, deviations)
 
@@ -94,10 +105,34 @@ pub fn strongest(tiles: [Tile]) -> Int? {
   claim (result is none) == tiles.all(tile => not tile.verdict.is_surprise)
   claim if result is some(cell) { 0 <= cell < tiles.size and tiles[cell].verdict.is_surprise }
 
+  // The tile that's outlined is never one that's only worth a look.
+  claim if result is some(cell) { not tiles[cell].is_worth_a_look() }
+
+  first_largest(
+    tiles,
+    tile => tile.verdict.is_surprise,
+    tile => residual(tile.count, tile.expected).abs(),
+  )
+}
+
+// Of the tiles that are worth a look, returns the cell of the one with the largest excess. Of
+// equals, it's the first.
+pub fn most_worth_a_look(tiles: [Tile]) -> Int? {
+  claim (result is none) == tiles.all(tile => not tile.is_worth_a_look())
+  claim if result is some(cell) { 0 <= cell < tiles.size and tiles[cell].is_worth_a_look() }
+
+  first_largest(tiles, tile => tile.is_worth_a_look(), tile => tile.excess())
+}
+
+inline fn first_largest(
+  tiles: [Tile],
+  is_candidate: fn(Tile) -> Bool,
+  strength_of: fn(Tile) -> F64,
+) -> Int? {
   var best: Int? = none, best_strength = 0.0
   for cell, tile in tiles {
-    if not tile.verdict.is_surprise { continue }
-    strength = residual(tile.count, tile.expected).abs()
+    if not is_candidate(tile) { continue }
+    strength = strength_of(tile)
     if best is none or strength > best_strength * (1.0 + tie_margin) {
       best = cell
       best_strength = strength

@@ -58,3 +58,19 @@ test "of equally strong surprises the first is the strongest, whatever is expect
     }
   }
 }
+
+test "a tile is worth a look from an excess of 1.5, once its expected count is rounded" {
+  tiles = judge([4, 4, 4, 4, 3, 2, 0], [0.25, 0.2500004, 0.250001, 0.26, 0.0, 0.0, 4.9], 5.0)
+  expect tiles.map(tile => tile.is_worth_a_look()) == [true, true, false, false, true, false, false]
+}
+
+test "the largest excess is most worth a look, and not the largest count or residual" {
+  expect most_worth_a_look(judge([20, 3, 12, 900], [4.9, 0.001, 0.25, 5.0], 5.0)) == 2
+  expect most_worth_a_look(judge([3, 900], [1.0, 5.0], 5.0)) is none
+}
+
+test "of equal excesses the first is most worth a look, whatever is expected of each" {
+  // Every one of these has an excess of exactly √3 × 5 ÷ 3, until it's rounded.
+  tiles = judge([12, 27, 48], [1.0 / 3.0, 16.0 / 3.0, 49.0 / 3.0], 100.0)
+  expect most_worth_a_look([tiles[each(0..3)], tiles[each(0..3)]]) == 0
+}

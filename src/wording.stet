@@ -63,6 +63,12 @@ pub fn finding(analysis: Analysis, order: [Int]) -> Text {
   }
 }
 
+pub fn worth_a_look(analysis: Analysis, order: [Int]) -> Text? {
+  cell = try surprise.most_worth_a_look(analysis.tiles)
+  place = combination(analysis, order, cell)
+  "Too few expected to judge, but worth a look — {place}\n{numbers(analysis, cell)}"
+}
+
 pub fn meaning(verdict: Verdict, min_expected: MinExpected) -> Text {
   match verdict {
     :far_more => "{verdict.label} (residual ≥ {strong_residual})"
