@@ -441,6 +441,19 @@ test "4 responses are worth a look against 0.25 expected, and not against 0.26" 
   })
 }
 
+test "more than a million tiles are refused, and nothing is written" with scenarios {
+  var input = "wave,region,postcode,job,age,size\n"
+  for n in 0..10 { input.add("{n},{n},{n},{n},{n},{n}\n") }
+  input.add("9,9,10,9,9,9\n")
+  options = "-q wave -q region -q postcode -q job -q age -q size"
+  message = "too many tiles. The limit is 1,000,000, and postcode has the most categories: 11"
+  with_tool(() => {
+    expect run_command("{options} {each("--table", "", "-o out")}", input: input)
+      == refusal(1, message)
+    expect read_file("out") is none
+  })
+}
+
 test "a mistake in the command exits with 2" with scenarios {
   with_tool(() => {
     expect run_command("in.csv -q form")

@@ -32,3 +32,22 @@ awk 'BEGIN {
 }' > in.csv
 timeout 60 "$PROGRAM" "$@" -q f --table > tiles.csv
 [ "$(grep -cE '^(0,0,0|1,1,1),.,.,.,0,0.00,,not_judged$' tiles.csv)" = 2000 ]
+
+# A million tiles are allowed, though only ten of them have a response.
+awk 'BEGIN {
+  print "wave,region,postcode,job,age,size"
+  for (n = 0; n < 10; n++) print n "," n "," n "," n "," n "," n
+}' > in.csv
+set -- in.csv -q wave -q region -q postcode -q job -q age -q size
+"$PROGRAM" "$@" --table -o tiles.csv > printed
+[ ! -s printed ]
+[ "$(wc -l < tiles.csv)" = 1000001 ]
+[ "$("$PROGRAM" "$@" | grep -c '^<g><title>')" = 1000000 ]
+
+# Four columns of ids would make two million million.
+awk 'BEGIN { print "a,b,c,d"; for (n = 0; n < 1200; n++) print n "," n "," n "," n }' > in.csv
+code=0
+"$PROGRAM" in.csv -q d -q c -q b -q a -o ids.svg 2> err || code=$?
+[ "$code" = 1 ]
+[ ! -e ids.svg ]
+grep -qF '1,000,000, and d has the most categories: 1,200' err
