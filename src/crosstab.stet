@@ -48,6 +48,9 @@ pub type Crosstab {
   // There's a cell for each combination, and no question lists an answer twice.
   claim @counts.size == @grid.cell_count and is_grid_for(@grid, @questions)
 
+  // No output has more than a million tiles, empty ones included.
+  claim @counts.size <= 1_000_000
+
 spec fn is_grid_for(grid: Grid, questions: [Question]) -> Bool {
   grid.sizes.size == questions.size and every at, question in questions {
     grid.sizes[at] == question.answers.size and question.answers.all_distinct(answer => answer)
