@@ -1,10 +1,7 @@
 # Notes
 
 ## Open questions
-1. Should there be a limit on tiles? Two columns of 1,200 ids make a 290 MB picture, and four run out of
-   memory. A limit could name the column instead.
-2. Should the picture say when the fit settled for a thousandth (see below)? It's silent now. That changed
-   a verdict in about 1 of 900 random sparse surveys.
+None.
 
 ## Rules that must always hold
 1. Every response is in exactly one tile, so the tiles' counts add up to the number of responses.
@@ -45,6 +42,7 @@
   order is the one given.
 - When the order is chosen, a question that everyone answered alike is split last.
 - A question's categories are the answers that occur, so it has no skipped category if nobody skipped it.
+  A skip counts as one of them in the message about too many tiles.
 - Two columns whose names are the same once they're cleaned stop the run, if that name is a question.
 - Cells may be separated by commas, semicolons, tabs or bars. A blank line isn't a response, but a row of
   blank cells is. A row with too few or too many cells stops the run, and so does having no responses.

@@ -41,9 +41,12 @@ Once the team accepts that skipping depends on age and form, this lists what's s
       --accept language,age,form --accept income,age,form --table
 
 It exits with 1 if the responses can't be counted or the fit doesn't settle, and with 2 for a wrong option
-or a file that can't be read or written. Ten million responses take about a second. Every combination gets
-a tile, and a million tiles take about 700 MB, so splitting by columns of ids or free text can run out of
-memory (exit 102).
+or a file that can't be read or written. Ten million responses take about a second.
+
+Every combination gets a tile, even an empty one, and there may be 1,000,000 at most, for the picture and
+`--table` alike. With more, as from columns of ids or free text, it exits with 1, writes nothing, and names
+the question that has the most categories (the first in `--table`, on a tie). A picture of a million tiles
+takes about 700 MB of memory.
 
 ## How text is cleaned
 Answers, skip codes, and column names in the header and in options are all cleaned by one rule. The picture
@@ -84,6 +87,8 @@ up, accepts good input and writes the results out faithfully is only tested.
   tested.
 - Each response is in exactly one tile, the one with its own answers and skips, and a tile counts no other
   response. A question's categories are just those that occur, once each.
+- There are never more than 1,000,000 tiles. That up to a million are allowed, and which question a refusal
+  names, are only tested.
 - Sorting a question's answers never merges, respells or loses one. The order that it gives is only tested.
 - The fit ends on every table, with expected counts or a refusal. How soon it ends, and that it doesn't
   refuse, are only tested.

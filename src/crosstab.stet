@@ -1,6 +1,7 @@
 // Counts the responses for every combination of answers.
 part proofs/crosstab
 
+import system
 import ./answer { Answer, in_reading_order }
 import ./grid { AnswerCount, Grid, cells_differ }
 
@@ -71,13 +72,21 @@ spec fn has_answers(questions: [Question], grid: Grid, cell: Int, response: [Ans
     }
 }
 
-pub type CrosstabError = no_responses | too_many_combinations
+const max_tiles = 1_000_000
+
+pub type CrosstabError =
+  | no_responses
+  | too_many_tiles(question: Text, categories: Int)  // This question has the most categories.
 
 pub CrosstabError is Shown {
   fn text(self) -> LogLine {
     match self {
       :no_responses => "there are no responses"
-      :too_many_combinations => "these questions have more combinations than memory could hold"
+      :too_many_tiles(question, categories) => {
+        limit = system.unquoted_line(max_tiles.with_commas())
+        most = system.unquoted_line(categories.with_commas())
+        "too many tiles. The limit is {limit}, and {question} has the most categories: {most}"
+      }
     }
   }
 }
@@ -114,9 +123,7 @@ pub fn Crosstab.of(tally: Tally) -> Crosstab {
 
   if tally.responses == 0 { fail CrosstabError.no_responses }
   questions = List.filled_by(tally.names.size, at => question_at(tally, at))
-  grid = Grid.of(questions.map(question => AnswerCount(question.answers.size)))
-    else fail CrosstabError.too_many_combinations
-
+  grid = grid_for(questions)
   positions = questions.map(question => positions_of(question.answers))
   prove is_grid_for(grid, questions)
   var counts = List.filled(grid.cell_count, Size(0))
@@ -181,6 +188,14 @@ fn question_at(tally: Tally, at: Int) -> Question {
   var seen = Set<Answer>()
   for response, _ in tally.counts { seen.add(response[at]) }
   Question { name: tally.names[at], answers: in_reading_order(seen.keys()) }
+}
+
+fn grid_for(questions: [Question]) -> Grid {
+  sizes = questions.map(question => AnswerCount(question.answers.size))
+  if Grid.of(sizes) is some(grid) and grid.cell_count <= max_tiles { return grid }
+  largest = questions.max_by(question => question.answers.size)
+    else panic("with no questions there's just one cell")
+  fail CrosstabError.too_many_tiles(largest.name, largest.answers.size)
 }
 
 fn positions_of(answers: [Answer]) -> Map<Answer, Int> {

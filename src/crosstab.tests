@@ -39,5 +39,39 @@ test "combinations that no list could hold are refused" {
   var tally = Tally(List.filled_by(64, at => "q{at}"))
   tally.add(List.filled(64, Answer.skipped))
   tally.add(List.filled(64, Answer.given("yes")))
-  expect Crosstab.of(tally) fails :too_many_combinations
+  expect Crosstab.of(tally) fails CrosstabError.too_many_tiles("q0", 2)
+}
+
+// Returns a tally whose questions have these numbers of categories. One of each is the skip.
+fn tally_with(sizes: [Int]) -> Tally {
+  var tally = Tally(List.filled_by(sizes.size, at => "q{at}"))
+  for row in 0..(sizes.max() else 1) {
+    tally.add(sizes.map(size => if row < size - 1 { Answer.given("{row}") } else { :skipped }))
+  }
+
+  tally
+}
+
+test "a million tiles are allowed, and one more isn't" {
+  expect Crosstab.of(tally_with([1000, 1000])).counts.size == 1_000_000
+  expect Crosstab.of(tally_with([101, 9901])) fails CrosstabError.too_many_tiles("q1", 9901)
+}
+
+type Categories = Int where 1 <= it <= 40
+type Shape = List<Categories> where it.size <= 20
+
+test "a refusal names the first question that has the most categories" (shape: Shape) {
+  tally = tally_with(shape.map(size => Int(size)))
+  var tiles: i128 = 1
+  for size in shape { tiles *= size }
+  if tiles <= 1_000_000 {
+    expect Crosstab.of(tally).counts.size == tiles
+    return
+  }
+
+  for at, size in shape {
+    if shape[..at].all(other => other < size) and shape.all(other => other <= size) {
+      expect Crosstab.of(tally) fails CrosstabError.too_many_tiles("q{at}", size)
+    }
+  }
 }
