@@ -31,13 +31,14 @@ pub SurveyError is Shown {
 // Returns the form in which names and answers are compared. Two forms may space their words or
 // encode an accent differently, and that shouldn't make two categories that look alike.
 pub fn normalized(text: Str) -> Text {
-  if is_plainly_spaced(text) { return composed(text) }
-  visible = text.replace("\u{200b}", "").replace("\u{feff}", "")
+  trimmed = unicode.trim(text)
+  if is_plainly_spaced(trimmed) { return composed(trimmed) }
+  visible = trimmed.replace("\u{200b}", "").replace("\u{feff}", "")
   composed(unicode.words(visible).join(" "))
 }
 
-// Whether a text has no mark to drop, and no white space but single spaces between its words.
-// Nearly every cell is like that, and checking one is much quicker than rebuilding it.
+// Whether a trimmed text has no mark to drop, and no white space but single spaces. Nearly every
+// cell is like that, and checking one is much quicker than rebuilding it.
 fn is_plainly_spaced(text: Str) -> Bool {
   var previous: Char = ' '
   for char in text.chars {
@@ -46,7 +47,7 @@ fn is_plainly_spaced(text: Str) -> Bool {
     previous = char
   }
 
-  previous != ' ' or text.is_empty()
+  true
 }
 
 fn composed(text: Str) -> Text {
