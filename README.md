@@ -46,7 +46,7 @@ or a file that can't be read or written. Ten million responses take about a seco
 Every combination gets a tile, even an empty one, and there may be 1,000,000 at most, for the picture and
 `--table` alike. With more, as from columns of ids or free text, it exits with 1, writes nothing, and names
 the question that has the most categories (the first in `--table`, on a tie). A picture of a million tiles
-takes about 700 MB of memory.
+takes about 700 MB of memory, or twice that if each has its own label.
 
 ## How text is cleaned
 Answers, skip codes, and column names in the header and in options are all cleaned by one rule. The picture
