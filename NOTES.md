@@ -18,6 +18,8 @@ None.
     no response is lost by that.
 11. A repeated header is never counted as a response.
 12. A tile that's worth a look is never shaded or outlined as a surprise.
+13. Nothing that's already accepted, or too few to judge in its round, is ever found.
+14. Searching again with everything found accepted finds nothing more.
 
 ## Other rules
 - A surprise is a Pearson residual of 2 or more either way, with a darker shade from 4. Nothing corrects
@@ -48,6 +50,11 @@ None.
   blank cells is. A row with too few or too many cells stops the run, and so does having no responses.
 - `--accept` is a row of CSV, so a name with a comma or a line break in it goes in double quotes.
 - `--out` may not be the input file, even as `< FILE`. Which file feeds a pipe can't be known.
+- A search follows the rounds that README.md gives. Ties between gains, and between the residuals of a
+  finding's combinations, go as for the strongest surprise. `--accept-found` counts what's found as accepted.
+- A gain is worked out from expected counts that aren't rounded, and a p is compared before it's rounded.
+- A search's limits, of 6 questions and 100,000 tiles, hold for `--accept-found` too. A question with a single
+  category counts as one of the 6.
 - The first split is across and is labeled on top. The next are labeled left, bottom, right, and so on.
 - The picture grows with the number of tiles. A label is cut at 36 columns and a question's name at 64, but
   a tooltip never is. If that would make two alike, they lose their middles instead, or else stay whole.
