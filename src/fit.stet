@@ -124,7 +124,7 @@ fn with_single_questions(accepted: [Relationship], question_count: Int) -> List<
 }
 
 // Groups the cells that have the same answers to one relationship's questions.
-type Margin { group_of_cell: List<Int>, targets: List<F64> }
+pub type Margin { pub readonly group_of_cell: List<Int>, pub readonly targets: List<F64> }
 
 // Whether two cells are in one group exactly when they answer the relationship's questions alike.
 spec fn Margin.groups_by(self, grid: Grid, relationship: Relationship) -> Bool {
@@ -136,7 +136,7 @@ spec fn Margin.groups_by(self, grid: Grid, relationship: Relationship) -> Bool {
   }
 }
 
-fn Margin.new(grid: Grid, relationship: Relationship, observed: [F64]) -> Margin {
+pub fn Margin.new(grid: Grid, relationship: Relationship, observed: [F64]) -> Margin {
   claim result.groups_by(grid, relationship)
 
   groups = Grid.of(relationship.map(question => grid.sizes[question]))

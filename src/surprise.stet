@@ -124,17 +124,18 @@ pub fn most_worth_a_look(tiles: [Tile]) -> Int? {
   first_largest(tiles, tile => tile.is_worth_a_look(), tile => tile.excess())
 }
 
-inline fn first_largest(
-  tiles: [Tile],
-  is_candidate: fn(Tile) -> Bool,
-  strength_of: fn(Tile) -> F64,
+// Returns the position of the strongest item that's a candidate. Of equals, it's the first.
+pub inline fn first_largest<T>(
+  items: [T],
+  is_candidate: fn(T) -> Bool,
+  strength_of: fn(T) -> F64,
 ) -> Int? {
   var best: Int? = none, best_strength = 0.0
-  for cell, tile in tiles {
-    if not is_candidate(tile) { continue }
-    strength = strength_of(tile)
+  for at, item in items {
+    if not is_candidate(item) { continue }
+    strength = strength_of(item)
     if best is none or strength > best_strength * (1.0 + tie_margin) {
-      best = cell
+      best = at
       best_strength = strength
     }
   }
