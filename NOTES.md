@@ -55,6 +55,7 @@ None.
 - A gain is worked out from expected counts that aren't rounded, and a p is compared before it's rounded.
 - A search's limits, of 6 questions and 100,000 tiles, hold for `--accept-found` too. A question with a single
   category counts as one of the 6.
+- The line under a finding shows a control character as �, so that an answer can't command a terminal.
 - The first split is across and is labeled on top. The next are labeled left, bottom, right, and so on.
 - The picture grows with the number of tiles. A label is cut at 36 columns and a question's name at 64, but
   a tooltip never is. If that would make two alike, they lose their middles instead, or else stay whole.

@@ -139,8 +139,7 @@ spec fn Margin.groups_by(self, grid: Grid, relationship: Relationship) -> Bool {
 pub fn Margin.new(grid: Grid, relationship: Relationship, observed: [F64]) -> Margin {
   claim result.groups_by(grid, relationship)
 
-  groups = Grid.of(relationship.map(question => grid.sizes[question]))
-    else panic("some of the questions have no more combinations than all of them")
+  groups = grid.only(relationship)
   group_of_cell = List.filled_by(grid.cell_count, cell => {
     groups.cell(relationship.map(question => grid.position(cell, question)))
   })

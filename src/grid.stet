@@ -67,6 +67,23 @@ pub fn Grid.position(self, cell: Int, question: Int) -> Int {
   cell / @strides[question] % @sizes[question]
 }
 
+// Returns the grid of just these questions, none of which may be repeated.
+pub fn Grid.only(self, questions: [Int]) -> Grid {
+  Grid.of(questions.map(question => @sizes[question]))
+    else panic("some of the questions have no more combinations than all of them")
+}
+
+// Returns the first cell that has the answers of `combination`, a cell of just these questions.
+pub fn Grid.first_cell_with(self, questions: [Int], combination: Int) -> Int {
+  smaller = @only(questions)
+  var cell = 0
+  for at, question in questions {
+    cell += smaller.position(combination, at) * @strides[question]
+  }
+
+  cell
+}
+
 // No two cells have the same answers.
 pub proof fn cells_differ(grid: Grid, a: Int, b: Int) {
   require 0 <= a < grid.cell_count, 0 <= b < grid.cell_count

@@ -3,9 +3,12 @@ import cli
 import io
 import ./analysis { Analysis }
 import ./crosstab { Crosstab }
+import ./fit { Relationship }
 import ./listing
 import ./options { Options, UsageError }
 import ./picture
+import ./report
+import ./search { Search }
 import ./survey
 
 type NotUtf8 {}
@@ -21,7 +24,19 @@ fn is_input(path: Path, file: Path?) -> Bool {
   io.stat(path) is some(stat) and stat.is_same_file(redirected)
 }
 
+fn output_for(options: Options, take crosstab: Crosstab, accepted: [Relationship]) -> Text {
+  if options.find {
+    return report.as_text(crosstab, Search(crosstab, accepted, options.min_expected))
+  }
+
+  analysis = Analysis(crosstab, accepted, options.min_expected)
+  if options.table { return listing.as_csv(analysis) }
+  order = if options.keep_order { analysis.given_order() } else { analysis.best_order() }
+  picture.as_svg(analysis, order)
+}
+
 fn run(options: Options) {
+  options.check_search()
   columns = options.columns()
   accepted = options.relationships(columns)
   if options.out is some(out) and is_input(out.path(), options.file?.path()) {
@@ -30,14 +45,7 @@ fn run(options: Options) {
 
   text = io.reader_or_stdin(options.file?.path()).read_all().into_text() else fail NotUtf8 {}
   crosstab = Crosstab.of(survey.read(text, columns, options.skip_codes))
-  analysis = Analysis(crosstab, accepted, options.min_expected)
-  output = if options.table {
-    listing.as_csv(analysis)
-  } else {
-    order = if options.keep_order { analysis.given_order() } else { analysis.best_order() }
-    picture.as_svg(analysis, order)
-  }
-
+  output = output_for(options, crosstab, accepted)
   io.save_or_print(options.out?.path(), add => add(output))
 }
 

@@ -454,6 +454,178 @@ test "more than a million tiles are refused, and nothing is written" with scenar
   })
 }
 
+// Returns a CSV file that has each row as many times as it says.
+fn survey_of(header: Str, rows: [(Str, Int)]) -> Text {
+  "{header}\n" + rows.map(((row, count)) => "{row}\n".repeat(count)).join("")
+}
+
+fn expect_report(options: Str, input: Str, report: Str) {
+  with_tool(() => {
+    expect run_command("{options} --find", input: input) == CommandResult { stdout: report }
+    expect run_command("{options} --find --keep-order -o out", input: input) == CommandResult {}
+    expect read_file("out") == report
+  })
+}
+
+fn skips_on_paper() -> Text {
+  survey_of("language,form,income", [
+    ("en,online,x", 145),
+    ("en,online,", 15),
+    ("en,paper,x", 25),
+    ("en,paper,", 15),
+    ("pl,online,x", 35),
+    ("pl,online,", 5),
+    ("pl,paper,x", 65),
+    ("pl,paper,", 45),
+  ])
+}
+
+test "a search finds that skipping depends on the form" with scenarios {
+  input =
+    survey_of("form,income", [("paper,x", 70), ("paper,", 30), ("online,x", 90), ("online,", 10)])
+  report = """
+    Found: form,income (gain 12.97, df 1, p = 0.0003)
+      form: online, income: (skipped) — 10 responses, 20.00 expected
+
+    """
+  expect_report("-q form -w income", input, report)
+}
+
+test "a search doesn't blame the language for what the form explains" with scenarios {
+  report = """
+    Found: form,income (gain 44.34, df 1, p < 0.0001)
+      form: paper, income: (skipped) — 60 responses, 34.29 expected
+    Not found: language,income (gain 0.40, df 1, p = 0.5263)
+
+    """
+  expect_report("-q language -q form -w income -a language,form", skips_on_paper(), report)
+}
+
+test "a p under 0.05 isn't enough when two candidates are judged" with scenarios {
+  input = survey_of("language,form,income", [
+    ("en,online,x", 43),
+    ("en,online,", 7),
+    ("en,paper,x", 37),
+    ("en,paper,", 13),
+    ("pl,online,x", 43),
+    ("pl,online,", 7),
+    ("pl,paper,x", 37),
+    ("pl,paper,", 13),
+  ])
+  report = """
+    Not found: language,income (gain 0.00, df 1, p = 1.0000)
+    Not found: form,income (gain 4.56, df 1, p = 0.0328)
+
+    """
+  expect_report("-q language -q form -w income -a language,form", input, report)
+}
+
+test "a search finds each pair, and then all three questions together" with scenarios {
+  input = survey_of("age,form,income", [
+    ("18-64,online,x", 180),
+    ("18-64,online,", 20),
+    ("18-64,paper,x", 53),
+    ("18-64,paper,", 7),
+    ("65+,online,x", 44),
+    ("65+,online,", 6),
+    ("65+,paper,x", 38),
+    ("65+,paper,", 62),
+  ])
+  report = """
+    Found: age,form (gain 76.60, df 1, p < 0.0001)
+      age: 65+, form: paper — 100 responses, 58.54 expected
+    Found: age,income (gain 63.86, df 1, p < 0.0001)
+      age: 65+, income: (skipped) — 68 responses, 34.76 expected
+    Found: form,income (gain 23.54, df 1, p < 0.0001)
+      form: online, income: (skipped) — 26 responses, 43.44 expected
+    Found: age,form,income (gain 13.73, df 1, p = 0.0002)
+      age: 65+, form: online, income: (skipped) — 6 responses, 12.28 expected
+
+    """
+  expect_report("-q age -q form -w income", input, report)
+}
+
+test "a candidate that's too few to judge doesn't make it harder for another to pass"
+    with scenarios {
+  input = survey_of(`"language, at home",region,year,income`, [
+    ("de,n,2026,x", 46),
+    ("de,n,2026,", 4),
+    ("en,n,2026,x", 45),
+    ("en,n,2026,", 5),
+    ("es,s,2026,x", 37),
+    ("es,s,2026,", 13),
+    ("pl,w,2026,x", 14),
+    ("pl,w,2026,", 1),
+    ("so,e,2026,x", 11),
+    ("so,e,2026,", 4),
+  ])
+  report = """
+    Found: "language, at home",income (gain 9.74, df 4, p = 0.0451)
+      language, at home: es, income: (skipped) — 13 responses, 7.50 expected
+    Too few to judge: region,income
+
+    """
+  expect_report(
+    `-q 'language, at home' -q region -q year -w income -a '"language, at home",region'`,
+    input,
+    report,
+  )
+}
+
+test "a search may have nothing to test" with scenarios {
+  input = survey_of("form,year,income", [
+    ("paper,2026,x", 14),
+    ("paper,2026,", 6),
+    ("online,2026,x", 18),
+    ("online,2026,", 2),
+  ])
+  report = """
+    Nothing to test.
+
+    """
+  expect_report("-q form -q year -w income -a income,form", input, report)
+}
+
+test "a finding can be given to --accept as it's written" with scenarios {
+  input = survey_of(`"-5"" tall",=a b;c`, [("1,x", 1500), ("2,(skipped)", 1000)])
+  options = `-q '-5" tall' -q '=a b;c'`
+  report = """
+    Found: "-5"" tall",=a b;c (gain 3365.06, df 1, p < 0.0001)
+      -5" tall: 2, =a b;c: “(skipped)” — 1,000 responses, 400.00 expected
+
+    """
+  with_tool(() => {
+    expect run_command("{options} --find", input: input) == CommandResult { stdout: report }
+    expect run_command(options + ` --find -a '"-5"" tall",=a b;c'`, input: input)
+      == CommandResult { stdout: "Nothing to test.\n" }
+  })
+}
+
+test "a finding's example is judged, though it may be no surprise" with scenarios {
+  // 5,y has a residual of 4.6, but expects too few. No other reaches 2.
+  rows: List<(Str, Int)> = [("1,x", 90), ("2,x", 90), ("3,x", 90), ("4,x", 90), ("5,x", 4)]
+  input = survey_of("a,b", rows + [("1,y", 10), ("2,y", 10), ("3,y", 10), ("4,y", 10), ("5,y", 6)])
+  with_tool(() => {
+    expect run_command("-q a -q b --find", input: input).stdout.lines()[1]
+      == "  a: 5, b: x — 4 responses, 8.88 expected"
+  })
+}
+
+test "an answer can't send an escape to the terminal through the report" with scenarios {
+  input = survey_of("a,b", [("\u{1b}[2J\u{9b}\u{200c},x", 20), ("z,y", 20)])
+  with_tool(() => {
+    expect run_command("-q a -q b --find", input: input).stdout.lines()[1]
+      == "  a: \u{fffd}[2J\u{fffd}\u{200c}, b: x — 20 responses, 10.00 expected"
+  })
+}
+
+test "a report can't be a table" with scenarios {
+  with_tool(() => {
+    expect run_command("in.csv -q form -q income --find --table")
+      == refusal(2, "--find can't be used with --table")
+  })
+}
+
 test "a mistake in the command exits with 2" with scenarios {
   with_tool(() => {
     expect run_command("in.csv -q form")

@@ -15,6 +15,7 @@ pub data Options {
   min_expected: MinExpected = 5.0,  // never shade a tile whose expected count is below this
   keep_order: Bool,  // split in the order that the questions are named
   table: Bool,  // write the tiles' numbers as CSV, and not the picture
+  find: Bool,  // search for further relationships, and write a report, not the picture
   out: cli.File?,  // save to this file, and don't print
 }
 
@@ -40,6 +41,7 @@ pub type UsageError =
   | bad_relationship(Text)
   | not_a_question(Text)
   | overwrites_input
+  | find_with(Text)
 
 pub UsageError is Shown {
   fn text(self) -> LogLine {
@@ -49,8 +51,13 @@ pub UsageError is Shown {
       :bad_relationship(text) => "--accept needs columns with commas between them, not {text}"
       :not_a_question(name) => "--accept names {name}, which isn't one of the questions"
       :overwrites_input => "--out is the input file"
+      :find_with(option) => "--find can't be used with {option}"
     }
   }
+}
+
+pub fn Options.check_search(self) {
+  if @find and @table { fail UsageError.find_with("--table") }
 }
 
 pub fn Options.columns(self) -> List<Column> {

@@ -63,7 +63,7 @@ fn tile_svg(analysis: Analysis, layout: Layout, order: [Int], cell: Int) -> Html
   }
 
   tooltip = [
-    wording.combination(analysis, order, cell),
+    wording.combination(analysis.crosstab, order, cell),
     wording.numbers(analysis, cell),
     Text(tile.verdict.label),
   ]

@@ -115,6 +115,20 @@ pub fn strongest(tiles: [Tile]) -> Int? {
   )
 }
 
+// Like `strongest`, but of all the tiles that are judged, whether or not they're surprises.
+pub fn largest_residual(tiles: [Tile]) -> Int? {
+  claim (result is none) == tiles.all(tile => tile.verdict is :not_judged)
+  claim if result is some(cell) {
+    0 <= cell < tiles.size and tiles[cell].verdict is not :not_judged
+  }
+
+  first_largest(
+    tiles,
+    tile => tile.verdict is not :not_judged,
+    tile => residual(tile.count, tile.expected).abs(),
+  )
+}
+
 // Of the tiles that are worth a look, returns the cell of the one with the largest excess. Of
 // equals, it's the first.
 pub fn most_worth_a_look(tiles: [Tile]) -> Int? {

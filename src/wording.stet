@@ -1,7 +1,8 @@
-// The sentences in the picture.
+// The sentences in the picture, some of which the report shares.
 import ./analysis { Analysis }
 import ./answer { Answer }
-import ./surprise { MinExpected, Verdict, mild_residual, residual_text, strong_residual }
+import ./crosstab { Crosstab }
+import ./surprise { MinExpected, Tile, Verdict, mild_residual, residual_text, strong_residual }
 
 pub const footnote = """
   A tile's area is its count. A residual is (count − expected) ÷ √expected. Chance alone can lightly shade up to one tile in twenty.
@@ -18,21 +19,25 @@ pub fn answer_name(answer: Answer) -> Text {
 expect answer_name(:given("(skipped)")) != answer_name(:skipped)
 
 // Names a combination, as in "form: paper, income: (skipped)".
-pub fn combination(analysis: Analysis, order: [Int], cell: Int) -> Text {
+pub fn combination(crosstab: Crosstab, order: [Int], cell: Int) -> Text {
   order
     .map(question => {
-      name = analysis.crosstab.questions[question].name
-      "{name}: {answer_name(analysis.crosstab.answer(cell, question))}"
+      name = crosstab.questions[question].name
+      "{name}: {answer_name(crosstab.answer(cell, question))}"
     })
     .join(", ")
 }
 
-// Gives a tile's numbers, as in "12 responses, 4.50 expected".
+// Gives a tile's counts, as in "12 responses, 4.50 expected".
+pub fn counts(tile: Tile) -> Text {
+  "{tile.count.with_noun("response", "responses")}, {tile.expected.to_fixed(2)} expected"
+}
+
+// Gives a tile's counts, and its residual if it's judged.
 pub fn numbers(analysis: Analysis, cell: Int) -> Text {
   tile = analysis.tiles[cell]
-  counts = "{tile.count.with_noun("response", "responses")}, {tile.expected.to_fixed(2)} expected"
-  residual = tile.residual() else return counts
-  "{counts}, residual {residual_text(residual)}"
+  residual = tile.residual() else return counts(tile)
+  "{counts(tile)}, residual {residual_text(residual)}"
 }
 
 pub fn title(analysis: Analysis, order: [Int]) -> Text {
@@ -52,7 +57,7 @@ pub fn assumptions(analysis: Analysis) -> Text {
 
 pub fn finding(analysis: Analysis, order: [Int]) -> Text {
   if surprise.strongest(analysis.tiles) is some(cell) {
-    place = combination(analysis, order, cell)
+    place = combination(analysis.crosstab, order, cell)
     return "Strongest surprise, outlined — {place}\n{numbers(analysis, cell)}"
   }
 
@@ -65,7 +70,7 @@ pub fn finding(analysis: Analysis, order: [Int]) -> Text {
 
 pub fn worth_a_look(analysis: Analysis, order: [Int]) -> Text? {
   cell = try surprise.most_worth_a_look(analysis.tiles)
-  place = combination(analysis, order, cell)
+  place = combination(analysis.crosstab, order, cell)
   "Too few expected to judge, but worth a look — {place}\n{numbers(analysis, cell)}"
 }
 
