@@ -72,18 +72,20 @@ spec fn has_answers(questions: [Question], grid: Grid, cell: Int, response: [Ans
     }
 }
 
-const max_tiles = 1_000_000
+pub const max_tiles = 1_000_000
+
+pub type TileLimit = Int where 1 <= it <= max_tiles
 
 pub type CrosstabError =
   | no_responses
-  | too_many_tiles(question: Text, categories: Int)  // This question has the most categories.
+  | too_many_tiles(limit: Int, largest_question: Text, categories: Int)
 
 pub CrosstabError is Shown {
   fn text(self) -> LogLine {
     match self {
       :no_responses => "there are no responses"
-      :too_many_tiles(question, categories) => {
-        limit = system.unquoted_line(max_tiles.with_commas())
+      :too_many_tiles(tile_limit, question, categories) => {
+        limit = system.unquoted_line(tile_limit.with_commas())
         most = system.unquoted_line(categories.with_commas())
         "too many tiles. The limit is {limit}, and {question} has the most categories: {most}"
       }
@@ -91,7 +93,8 @@ pub CrosstabError is Shown {
   }
 }
 
-pub fn Crosstab.of(tally: Tally) -> Crosstab {
+pub fn Crosstab.of(tally: Tally, tile_limit: TileLimit = max_tiles) -> Crosstab {
+  claim if succeeds { result.counts.size <= tile_limit }
   claim if succeeds { result.responses == tally.responses }
   claim if succeeds {
     result.questions.map(question => question.name) == tally.names
@@ -123,7 +126,7 @@ pub fn Crosstab.of(tally: Tally) -> Crosstab {
 
   if tally.responses == 0 { fail CrosstabError.no_responses }
   questions = List.filled_by(tally.names.size, at => question_at(tally, at))
-  grid = grid_for(questions)
+  grid = grid_for(questions, tile_limit)
   positions = questions.map(question => positions_of(question.answers))
   prove is_grid_for(grid, questions)
   var counts = List.filled(grid.cell_count, Size(0))
@@ -190,12 +193,12 @@ fn question_at(tally: Tally, at: Int) -> Question {
   Question { name: tally.names[at], answers: in_reading_order(seen.keys()) }
 }
 
-fn grid_for(questions: [Question]) -> Grid {
+fn grid_for(questions: [Question], tile_limit: TileLimit) -> Grid {
   sizes = questions.map(question => AnswerCount(question.answers.size))
-  if Grid.of(sizes) is some(grid) and grid.cell_count <= max_tiles { return grid }
+  if Grid.of(sizes) is some(grid) and grid.cell_count <= tile_limit { return grid }
   largest = questions.max_by(question => question.answers.size)
     else panic("with no questions there's just one cell")
-  fail CrosstabError.too_many_tiles(largest.name, largest.answers.size)
+  fail CrosstabError.too_many_tiles(tile_limit, largest.name, largest.answers.size)
 }
 
 fn positions_of(answers: [Answer]) -> Map<Answer, Int> {

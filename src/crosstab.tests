@@ -39,7 +39,7 @@ test "combinations that no list could hold are refused" {
   var tally = Tally(List.filled_by(64, at => "q{at}"))
   tally.add(List.filled(64, Answer.skipped))
   tally.add(List.filled(64, Answer.given("yes")))
-  expect Crosstab.of(tally) fails CrosstabError.too_many_tiles("q0", 2)
+  expect Crosstab.of(tally) fails CrosstabError.too_many_tiles(1_000_000, "q0", 2)
 }
 
 // Returns a tally whose questions have these numbers of categories. One of each is the skip.
@@ -54,7 +54,11 @@ fn tally_with(sizes: [Int]) -> Tally {
 
 test "a million tiles are allowed, and one more isn't" {
   expect Crosstab.of(tally_with([1000, 1000])).counts.size == 1_000_000
-  expect Crosstab.of(tally_with([101, 9901])) fails CrosstabError.too_many_tiles("q1", 9901)
+  expect Crosstab.of(tally_with([101, 9901])) fails CrosstabError.too_many_tiles(
+    1_000_000,
+    "q1",
+    9901,
+  )
 }
 
 type Categories = Int where 1 <= it <= 40
@@ -71,7 +75,7 @@ test "a refusal names the first question that has the most categories" (shape: S
 
   for at, size in shape {
     if shape[..at].all(other => other < size) and shape.all(other => other <= size) {
-      expect Crosstab.of(tally) fails CrosstabError.too_many_tiles("q{at}", size)
+      expect Crosstab.of(tally) fails CrosstabError.too_many_tiles(1_000_000, "q{at}", size)
     }
   }
 }

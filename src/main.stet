@@ -44,7 +44,7 @@ fn run(options: Options) {
   }
 
   text = io.reader_or_stdin(options.file?.path()).read_all().into_text() else fail NotUtf8 {}
-  crosstab = Crosstab.of(survey.read(text, columns, options.skip_codes))
+  crosstab = Crosstab.of(survey.read(text, columns, options.skip_codes), options.tile_limit())
   output = output_for(options, crosstab, accepted)
   io.save_or_print(options.out?.path(), add => add(output))
 }

@@ -626,6 +626,35 @@ test "a report can't be a table" with scenarios {
   })
 }
 
+test "a search takes six questions, and no more" with scenarios {
+  input = "a,b,c,d,e,f,g\n1,1,1,1,1,1,1\n2,2,2,2,2,2,2\n"
+  six = "-q a -q b -q c -q d -q e -q f"
+  with_tool(() => {
+    expect run_command("{six} -q g --find", input: input)
+      == refusal(2, "a search takes 6 questions at most")
+    expect run_command("{six} --find", input: input).exit_code == 0
+    expect run_command("{six} -q g --table", input: input).exit_code == 0
+  })
+}
+
+// Returns a survey in which a and b have these numbers of categories.
+fn survey_sized(a: Int, b: Int) -> Text {
+  "a,b\n" + List.filled_by(max(a, b), row => "{row % a},{row % b}\n").join("")
+}
+
+test "a search takes 100,000 tiles, and no more" with scenarios {
+  message = "too many tiles. The limit is 100,000, and b has the most categories:"
+  with_tool(() => {
+    expect run_command("-q a -q b --find", input: survey_sized(250, 400))
+      == CommandResult { stdout: "Too few to judge: a,b\n" }
+    expect run_command("-q a -q b --find -o out", input: survey_sized(11, 9091))
+      == refusal(1, "{message} 9,091")
+    expect run_command("-q a -q b --find", input: survey_sized(1000, 1001))
+      == refusal(1, "{message} 1,001")
+    expect read_file("out") is none
+  })
+}
+
 test "a mistake in the command exits with 2" with scenarios {
   with_tool(() => {
     expect run_command("in.csv -q form")

@@ -1,9 +1,13 @@
 // The command line.
 import cli
 import csv
+import ./crosstab { TileLimit }
 import ./fit { Relationship }
 import ./surprise { MinExpected }
 import ./survey { Column, normalized }
+
+const max_search_questions = 6
+const max_search_tiles = 100_000
 
 // Draws a mosaic plot of survey responses, and shades the combinations of answers that occur more
 // or less often than expected.
@@ -42,6 +46,7 @@ pub type UsageError =
   | not_a_question(Text)
   | overwrites_input
   | find_with(Text)
+  | too_many_to_search
 
 pub UsageError is Shown {
   fn text(self) -> LogLine {
@@ -52,12 +57,18 @@ pub UsageError is Shown {
       :not_a_question(name) => "--accept names {name}, which isn't one of the questions"
       :overwrites_input => "--out is the input file"
       :find_with(option) => "--find can't be used with {option}"
+      :too_many_to_search => "a search takes {max_search_questions} questions at most"
     }
   }
 }
 
 pub fn Options.check_search(self) {
   if @find and @table { fail UsageError.find_with("--table") }
+  if @find and @questions.size > max_search_questions { fail UsageError.too_many_to_search }
+}
+
+pub fn Options.tile_limit(self) -> TileLimit {
+  if @find { max_search_tiles } else { crosstab.max_tiles }
 }
 
 pub fn Options.columns(self) -> List<Column> {
