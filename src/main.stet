@@ -24,9 +24,15 @@ fn is_input(path: Path, file: Path?) -> Bool {
   io.stat(path) is some(stat) and stat.is_same_file(redirected)
 }
 
-fn output_for(options: Options, take crosstab: Crosstab, accepted: [Relationship]) -> Text {
-  if options.find {
-    return report.as_text(crosstab, Search(crosstab, accepted, options.min_expected))
+fn output_for(
+  options: Options,
+  take crosstab: Crosstab,
+  take accepted: List<Relationship>,
+) -> Text {
+  if options.searches() {
+    outcome = Search(crosstab, accepted, options.min_expected)
+    if options.find { return report.as_text(crosstab, outcome) }
+    accepted = search.with_found(accepted, outcome.found)
   }
 
   analysis = Analysis(crosstab, accepted, options.min_expected)

@@ -619,10 +619,12 @@ test "an answer can't send an escape to the terminal through the report" with sc
   })
 }
 
-test "a report can't be a table" with scenarios {
+test "--find can't go with --table or --accept-found" with scenarios {
   with_tool(() => {
     expect run_command("in.csv -q form -q income --find --table")
       == refusal(2, "--find can't be used with --table")
+    expect run_command("in.csv -q form -q income --accept-found --find")
+      == refusal(2, "--find can't be used with --accept-found")
   })
 }
 
@@ -630,7 +632,7 @@ test "a search takes six questions, and no more" with scenarios {
   input = "a,b,c,d,e,f,g\n1,1,1,1,1,1,1\n2,2,2,2,2,2,2\n"
   six = "-q a -q b -q c -q d -q e -q f"
   with_tool(() => {
-    expect run_command("{six} -q g --find", input: input)
+    expect run_command("{six} -q g {each("--find", "--accept-found")}", input: input)
       == refusal(2, "a search takes 6 questions at most")
     expect run_command("{six} --find", input: input).exit_code == 0
     expect run_command("{six} -q g --table", input: input).exit_code == 0
@@ -644,14 +646,38 @@ fn survey_sized(a: Int, b: Int) -> Text {
 
 test "a search takes 100,000 tiles, and no more" with scenarios {
   message = "too many tiles. The limit is 100,000, and b has the most categories:"
+  search = each("--find", "--accept-found")
   with_tool(() => {
     expect run_command("-q a -q b --find", input: survey_sized(250, 400))
       == CommandResult { stdout: "Too few to judge: a,b\n" }
-    expect run_command("-q a -q b --find -o out", input: survey_sized(11, 9091))
+    expect run_command("-q a -q b {search} -o out", input: survey_sized(11, 9091))
       == refusal(1, "{message} 9,091")
-    expect run_command("-q a -q b --find", input: survey_sized(1000, 1001))
+    expect run_command("-q a -q b {search}", input: survey_sized(1000, 1001))
       == refusal(1, "{message} 1,001")
     expect read_file("out") is none
+  })
+}
+
+test "--accept-found shows what's still unexplained, as --accept would" with scenarios {
+  input = skips_on_paper()
+  options = "-q language -q form -w income -a language,form"
+  listed = """
+    language,form,income,count,expected,residual,verdict
+    en,online,answered,145,144.00,0.08,as_expected
+    en,online,,15,16.00,"-0.25","as_expected"
+    en,paper,answered,25,24.00,0.20,as_expected
+    en,paper,,15,16.00,"-0.25","as_expected"
+    pl,online,answered,35,36.00,"-0.17","as_expected"
+    pl,online,,5,4.00,,not_judged
+    pl,paper,answered,65,66.00,"-0.12","as_expected"
+    pl,paper,,45,44.00,0.15,as_expected
+
+    """
+  expect_table("{options} --accept-found", input, listed)
+  with_tool(() => {
+    drawn = run_command("{options} --accept-found", input: input)
+    expect drawn == run_command("{options} -a form,income", input: input)
+    expect drawn.stdout.contains("nothing else: language and form; form and income.<")
   })
 }
 

@@ -20,6 +20,7 @@ pub data Options {
   keep_order: Bool,  // split in the order that the questions are named
   table: Bool,  // write the tiles' numbers as CSV, and not the picture
   find: Bool,  // search for further relationships, and write a report, not the picture
+  accept_found: Bool,  // search as --find does, and accept what's found
   out: cli.File?,  // save to this file, and don't print
 }
 
@@ -62,13 +63,16 @@ pub UsageError is Shown {
   }
 }
 
+pub fn Options.searches(self) -> Bool { @find or @accept_found }
+
 pub fn Options.check_search(self) {
   if @find and @table { fail UsageError.find_with("--table") }
-  if @find and @questions.size > max_search_questions { fail UsageError.too_many_to_search }
+  if @find and @accept_found { fail UsageError.find_with("--accept-found") }
+  if @searches() and @questions.size > max_search_questions { fail UsageError.too_many_to_search }
 }
 
 pub fn Options.tile_limit(self) -> TileLimit {
-  if @find { max_search_tiles } else { crosstab.max_tiles }
+  if @searches() { max_search_tiles } else { crosstab.max_tiles }
 }
 
 pub fn Options.columns(self) -> List<Column> {
