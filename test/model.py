@@ -1,4 +1,4 @@
-"""A slow, plain version of the analysis, written from NOTES.md. A cell is a tuple of answers."""
+"""A slow, plain version of the analysis, written from NOTES.md and README.md. A cell is a tuple of answers."""
 import collections
 import itertools
 import math
@@ -20,7 +20,11 @@ def totals(values, questions):
     return sums
 
 
-def fit(all_cells, counts, accepted):
+class TooSlow(AssertionError):
+    """The model's fit is too slow for this table."""
+
+
+def unrounded_fit(all_cells, counts, accepted):
     """Scales an even table to the totals of each question and relationship, until none is off."""
     targets = [(group, totals(counts, group)) for group in accepted + [[at] for at in range(len(all_cells[0]))]]
     expected = dict.fromkeys(all_cells, 1.0)
@@ -32,8 +36,16 @@ def fit(all_cells, counts, accepted):
             for cell, value in expected.items():
                 expected[cell] = value and value * target[part(cell, group)] / found[part(cell, group)]
         if largest_miss < 1e-9:
-            return {cell: round(value, 6) for cell, value in expected.items()}
-    raise AssertionError("the model's fit is too slow for this table")
+            return expected
+    raise TooSlow
+
+
+def rounded(expected):
+    return {cell: round(value, 6) for cell, value in expected.items()}
+
+
+def fit(all_cells, counts, accepted):
+    return rounded(unrounded_fit(all_cells, counts, accepted))
 
 
 def residual(count, expected):
@@ -90,3 +102,50 @@ def best_order(counts, expected, minimum):
 
     dividing = [question for question in questions if len(totals(counts, [question])) > 1]
     return list(max(itertools.permutations(dividing), key=score)) + [at for at in questions if at not in dividing]
+
+
+def upper_tail(gain, df):
+    """Takes the series for the lower incomplete gamma function from one."""
+    if gain == 0:
+        return 1
+    x = gain / 2
+    powers = (df / 2 + n for n in range(int(2 * x) + 100))
+    return 1 - sum(math.exp(power * math.log(x) - x - math.lgamma(power + 1)) for power in powers)
+
+
+def candidates(sizes, accepted):
+    def is_within(group):
+        return any(set(group) <= set(other) for other in accepted)
+
+    dividing = [question for question, size in enumerate(sizes) if size > 1]
+    return [
+        group
+        for size in range(2, len(dividing) + 1)
+        for group in itertools.combinations(dividing, size)
+        if not is_within(group) and (size == 2 or all(map(is_within, itertools.combinations(group, size - 1))))
+    ]
+
+
+def search(all_cells, counts, accepted, minimum):
+    """Returns (outcome, questions, (gain, df, p), (answers, count, expected)) for each entry of the report."""
+    sizes = [len(set(answers)) for answers in zip(*all_cells)]
+    old = unrounded_fit(all_cells, counts, accepted)
+    groups = candidates(sizes, accepted)
+    judged = {}
+    for group in groups:
+        sums = rounded(totals(old, group))
+        if sum(value < minimum for value in sums.values()) > len(sums) / 5:
+            continue
+        new = unrounded_fit(all_cells, counts, accepted + [group])
+        gain = max(0, 2 * sum(count * math.log(new[cell] / old[cell]) for cell, count in counts.items()))
+        df = math.prod(sizes[question] - 1 for question in group)
+        judged[group] = (gain, df, upper_tail(gain, df))
+
+    found = first_largest({group: gain for group, (gain, _, p) in judged.items() if p < 0.05 / len(judged)})
+    if found is None:
+        return [("Not found" if group in judged else "Too few to judge", group, judged.get(group), None) for group in groups]
+
+    observed, sums = totals(counts, found), rounded(totals(old, found))
+    key = first_largest({key: abs(residual(observed[key], value)) for key, value in sums.items() if value >= minimum})
+    entry = ("Found", found, judged[found], (key, observed[key], sums[key]))
+    return [entry] + search(all_cells, counts, accepted + [found], minimum)

@@ -1,0 +1,98 @@
+#!/usr/bin/env python3
+"""Searches random surveys with the built program, and compares its reports with model.py."""
+import collections
+import csv
+import itertools
+import math
+import os
+import random
+import re
+import subprocess
+
+import model
+
+NAMES = ["age", "language, at home", 'the "form"', "-income", "région", "a;b"]
+SURVEYS = 200
+
+
+def random_responses(rng, question_count):
+    """Returns responses in which some sets of questions depend on each other. Some tiles may be empty."""
+    most = [1, 2, 2, 2, 3, 4] if question_count < 5 else [1, 2, 2, 2]
+    cells = list(itertools.product(*(rng.sample(["", "no", "so-so", "yes"], rng.choice(most)) for _ in range(question_count))))
+    weights = dict.fromkeys(cells, 1.0)
+    for _ in range(rng.randint(0, 5)):
+        group = rng.sample(range(question_count), rng.randint(1, min(4, question_count)))
+        spread = rng.choice([0.1, 0.5, 1])
+        factors = collections.defaultdict(lambda: math.exp(rng.gauss(0, spread)))
+        for cell in cells:
+            weights[cell] *= factors[model.part(cell, group)]
+    return rng.choices(cells, weights.values(), k=rng.choice([30, 150, 1000, 8000]))
+
+
+def run(options):
+    return subprocess.check_output([os.environ["PROGRAM"], "in.csv"] + options).decode()
+
+
+def written(names):
+    return ",".join('"' + name.replace('"', '""') + '"' if "," in name or '"' in name else name for name in names)
+
+
+def rounds_to(text, value, places):
+    return re.fullmatch(rf"\d+\.\d{{{places}}}", text) and abs(float(text) - value) <= 0.5 / 10**places + 1e-6
+
+
+def check_report(report, entries, names):
+    lines = iter(report.splitlines())
+    if not entries:
+        assert next(lines) == "Nothing to test."
+    for outcome, group, numbers, example in entries:
+        start = f"{outcome}: {written(model.part(names, group))}"
+        if numbers is None:
+            assert next(lines) == start, (report, entries)
+            continue
+        gain, df, p = numbers
+        shown = re.fullmatch(rf"{re.escape(start)} \(gain (\S+), df {df}, p (?:< 0\.0001|= (\S+))\)", next(lines))
+        assert shown and rounds_to(shown[1], gain, 2), (report, entries)
+        assert shown[2] is None if p < 0.0001 else rounds_to(shown[2], p, 4), (report, entries)
+        if example:
+            answers, count, expected = example
+            place = ", ".join(f"{names[at]}: {answer or '(skipped)'}" for at, answer in zip(group, answers))
+            start = f"  {place} — {count:,} response{'' if count == 1 else 's'}, "
+            shown = re.fullmatch(rf"{re.escape(start)}(\S+) expected", next(lines))
+            assert shown and rounds_to(shown[1], expected, 2), (report, entries)
+    assert next(lines, None) is None, (report, entries)
+
+
+def check_accepting(options, report):
+    """Gives each finding to --accept as the report writes it."""
+    found = [f"--accept={text}" for text in re.findall(r"^Found: (.*) \(gain", report, re.M)]
+    rest = re.sub(r"^Found: .*\n.*\n", "", report, flags=re.M)
+    assert run(options + found + ["--find"]) == (rest or "Nothing to test.\n"), (options, report)
+    for output in [[], ["--table"]]:
+        assert run(options + output + ["--accept-found"]) == run(options + output + found), options
+
+
+def check(rng):
+    """Returns whether the model could fit this survey. It's too slow if empty tiles make a fit creep."""
+    names = rng.sample(NAMES, rng.choice([2, 3, 3, 4, 4, 5, 6]))
+    responses = random_responses(rng, len(names))
+    with open("in.csv", "w", newline="", encoding="utf-8") as file:
+        csv.writer(file, quoting=csv.QUOTE_ALL).writerows(row[::-1] for row in [names] + responses)
+
+    accepted = [rng.sample(range(len(names)), rng.randint(1, min(3, len(names)))) for _ in range(rng.choice([0, 0, 1, 3]))]
+    minimum = rng.choice([1, 5, 12.5])
+    options = [f"--question={name}" for name in names] + [f"--min-expected={minimum}"]
+    options += [f"--accept={written(model.part(names, group))}" for group in accepted]
+    report = run(options + ["--find"])
+    check_accepting(options, report)
+
+    cells = model.cells(responses, key=lambda answer: (answer == "", answer))
+    try:
+        check_report(report, model.search(cells, collections.Counter(responses), accepted, minimum), names)
+    except model.TooSlow:
+        return False
+    return True
+
+
+compared = sum(check(random.Random(seed)) for seed in range(SURVEYS))
+assert compared >= 0.95 * SURVEYS, compared
