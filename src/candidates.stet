@@ -24,6 +24,16 @@ pub spec fn is_new(questions: [Int], accepted: [Relationship]) -> Bool {
   }
 }
 
+// Returns the relationships that aren't within any other, once each and sorted.
+pub fn largest_sets(accepted: [Relationship]) -> List<Relationship> {
+  var kept = List<Relationship>()
+  for set in accepted.sorted_by(each => -each.size) {
+    if not is_accepted(set, kept) { kept.push(set.sorted()) }
+  }
+
+  kept.sorted()
+}
+
 // Returns the sets that add one later question to this one, if it has more than one category.
 fn with_one_more(grid: Grid, set: Relationship) -> List<Relationship> {
   var larger = List<Relationship>()

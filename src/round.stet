@@ -35,7 +35,7 @@ pub fn trials(
     }
   }
 
-  expected = fit.expected_counts(crosstab.grid, crosstab.counts, accepted)
+  expected = expected_under(crosstab, accepted)
   candidates.candidates(crosstab.grid, accepted).map(questions => {
     combinations = combinations_of(crosstab, questions, expected, min_expected)
     too_small = combinations.count(each => each.verdict is :not_judged)
@@ -68,6 +68,12 @@ spec fn passes(trial: Trial, round: [Trial]) -> Bool {
     and evidence.p < 0.05 / F64(round.count(each => each.evidence is not none))
 }
 
+// A search fits hundreds of times, and late in it most of what's accepted is within something
+// larger, so that's left out. The rest is sorted, so that the order of --accept can't move a fit.
+fn expected_under(crosstab: Crosstab, accepted: [Relationship]) -> List<F64> {
+  fit.expected_counts(crosstab.grid, crosstab.counts, candidates.largest_sets(accepted))
+}
+
 // The expected counts are only rounded once they're added up, or the errors would add up too.
 fn combinations_of(
   crosstab: Crosstab,
@@ -87,7 +93,7 @@ fn evidence_for(
   questions: Relationship,
   expected: [F64],
 ) -> Evidence {
-  refitted = fit.expected_counts(crosstab.grid, crosstab.counts, accepted + [questions])
+  refitted = expected_under(crosstab, accepted + [questions])
   var total = 0.0
   for cell, count in crosstab.counts {
     if count > 0 { total += F64(count) * (refitted[cell] / expected[cell]).ln() }
