@@ -35,6 +35,13 @@ pub fn trials(
     }
   }
 
+  // No fit that doesn't settle is passed over.
+  claim if succeeds {
+    expected_under(crosstab, accepted) returns _ and every trial in result {
+      trial.evidence is none or expected_with(crosstab, accepted, trial.questions) returns _
+    }
+  }
+
   expected = expected_under(crosstab, accepted)
   candidates.candidates(crosstab.grid, accepted).map(questions => {
     combinations = combinations_of(crosstab, questions, expected, min_expected)
@@ -74,6 +81,10 @@ fn expected_under(crosstab: Crosstab, accepted: [Relationship]) -> List<F64> {
   fit.expected_counts(crosstab.grid, crosstab.counts, candidates.largest_sets(accepted))
 }
 
+fn expected_with(crosstab: Crosstab, accepted: [Relationship], added: Relationship) -> List<F64> {
+  expected_under(crosstab, accepted + [added])
+}
+
 // The expected counts are only rounded once they're added up, or the errors would add up too.
 fn combinations_of(
   crosstab: Crosstab,
@@ -93,7 +104,7 @@ fn evidence_for(
   questions: Relationship,
   expected: [F64],
 ) -> Evidence {
-  refitted = expected_under(crosstab, accepted + [questions])
+  refitted = expected_with(crosstab, accepted, questions)
   var total = 0.0
   for cell, count in crosstab.counts {
     if count > 0 { total += F64(count) * (refitted[cell] / expected[cell]).ln() }
