@@ -33,6 +33,21 @@ awk 'BEGIN {
 timeout 60 "$PROGRAM" "$@" -q f --table > tiles.csv
 [ "$(grep -cE '^(0,0,0|1,1,1),.,.,.,0,0.00,,not_judged$' tiles.csv)" = 2000 ]
 
+# The largest search has six questions and 100,000 tiles. Each of b, c, e and f often repeats the
+# answer before it, so those are the first four findings.
+awk 'function after(answer, size) { return rand() < 0.2 ? answer % size : int(rand() * size) }
+BEGIN {
+  srand(1)
+  print "a,b,c,d,e,f"
+  for (row = 0; row < 1000000; row++) {
+    a = int(rand() * 10); b = after(a, 10); c = after(b, 8)
+    d = int(rand() * 5); e = after(d, 5); f = after(e, 5)
+    print a "," b "," c "," d "," e "," f
+  }
+}' > in.csv
+timeout 60 "$PROGRAM" in.csv -q a -q b -q c -q d -q e -q f --find > report
+[ "$(grep '^Found' report | head -4 | cut -d' ' -f2 | sort | tr '\n' ' ')" = "a,b b,c d,e e,f " ]
+
 # A million tiles are allowed, though only ten of them have a response.
 awk 'BEGIN {
   print "wave,region,postcode,job,age,size"
