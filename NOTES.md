@@ -1,7 +1,11 @@
 # Notes
 
 ## Open questions
-None.
+- Should a candidate with very many combinations need more than `--min-expected` in each? The search follows
+  the rule as it was given, but a gain runs high when combinations expect only a few. Of 100 made-up surveys
+  of two unrelated questions, with 6 expected in each combination, a relationship was found in 8 with 10
+  categories each, in 17 with 30, in 34 with 50, and in 78 with 100. With 50 expected in each, that last
+  fell to 8. Williams' correction of the gain is the usual remedy, but would change the report's numbers.
 
 ## Rules that must always hold
 1. Every response is in exactly one tile, so the tiles' counts add up to the number of responses.

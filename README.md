@@ -33,6 +33,8 @@ as it can under the header `1,2`, rename a column.
 | `--min-expected COUNT` | Never shades a tile whose expected count is below this. It's 5 by default, and at least 1. |
 | `--keep-order` | Splits in the order given. Otherwise the questions that make the strongest surprise go first. |
 | `--table` | Writes each tile's count, expected count, residual and verdict as CSV, in place of the picture. |
+| `--find` | Searches for further relationships, and writes a report in place of the picture. It can't go with `--table` or `--accept-found`. |
+| `--accept-found` | Runs that search, and makes the picture or `--table` as if each finding had been added by `--accept`. |
 | `-o`, `--out FILE` | Saves the output, and doesn't print it. |
 
 Once the team accepts that skipping depends on age and form, this lists what's still unexplained:
@@ -40,13 +42,61 @@ Once the team accepts that skipping depends on age and form, this lists what's s
     tmp/main examples/survey.csv -q language -q age -q form --whether income \
       --accept language,age,form --accept income,age,form --table
 
-It exits with 1 if the responses can't be counted or the fit doesn't settle, and with 2 for a wrong option
+It exits with 1 if the responses can't be counted or a fit doesn't settle, and with 2 for a wrong option
 or a file that can't be read or written. Ten million responses take about a second.
 
 Every combination gets a tile, even an empty one, and there may be 1,000,000 at most, for the picture and
 `--table` alike. With more, as from columns of ids or free text, it exits with 1, writes nothing, and names
 the question that has the most categories (the first in `--table`, on a tie). A picture of a million tiles
 takes about 700 MB of memory, or twice that if each has its own label.
+
+## Finding which questions depend on each other
+Single tiles can't say whether skipping depends on language, so `--find` tests whole relationships:
+
+    tmp/main examples/survey.csv -q language -q age -q form --whether income \
+      --accept language,age,form --find
+
+It prints:
+
+    Found: form,income (gain 159.81, df 1, p < 0.0001)
+      form: paper, income: (skipped) — 148 responses, 70.59 expected
+    Found: age,income (gain 23.30, df 3, p < 0.0001)
+      age: 65+, income: (skipped) — 96 responses, 70.43 expected
+    Found: age,form,income (gain 22.53, df 3, p < 0.0001)
+      age: 40-64, form: online, income: (skipped) — 25 responses, 13.66 expected
+    Found: language,income (gain 15.23, df 2, p = 0.0005)
+      language: Spanish, income: (skipped) — 65 responses, 46.22 expected
+    Found: language,form,income (gain 7.61, df 2, p = 0.0223)
+      language: Spanish, form: online, income: (skipped) — 11 responses, 17.39 expected
+    Too few to judge: language,age,income
+
+Each finding is written as `--accept` takes it. Under it is its combination with the largest residual, of
+those that expect at least the minimum. Then comes each candidate of the last round, as `Not found` or
+`Too few to judge`. With no lines at all, the report is `Nothing to test.` Use `--accept-found` in place of
+`--find` to see what's still unexplained.
+
+- **"Not found" doesn't mean unrelated.** There may be too few responses to show a relationship.
+- **A finding allows only for what was accepted before it.** Above, `form,income` doesn't allow for how
+  skipping depends on age. A later finding may explain an earlier one, which stays in the report.
+- **Doubt a finding that has hundreds of df and few responses for each.** Chance alone passes more often
+  there. NOTES.md has the numbers.
+
+The search starts from the accepted relationships, and goes in rounds.
+
+1. A *candidate* is a set of two or more questions that isn't within any one accepted relationship. With
+   three or more, each set left by dropping one question must be within one. A question with a single
+   category is in none. Candidates are ordered by size, and then by their questions, as they were named.
+2. It's too few to judge in this round if more than a fifth of its own questions' combinations expect under
+   `--min-expected`. Each adds up its tiles' expected counts, and rounds the sum to six places.
+3. Any other is fitted again with it accepted too. Its *gain* is 2 × the sum of count × ln(new expected ÷ old
+   expected), and never below 0. Its *df* is the product of its questions' numbers of categories, each less
+   one, and its *p* is the chi-squared upper tail for those.
+4. It passes if p is under 0.05 ÷ the number judged in this round. The passing one with the largest gain is
+   found, and is accepted from the next round. When none passes, the search ends.
+
+A search takes 6 questions at most, or exits with 2, and 100,000 tiles, or exits with 1. At that size it takes
+about a second if it finds nothing, and 20 seconds if it finds nearly everything. Combinations that never
+occur can slow every fit, and then it can take minutes.
 
 ## How text is cleaned
 Answers, skip codes, and column names in the header and in options are all cleaned by one rule. The picture
@@ -104,6 +154,13 @@ up, accepts good input and writes the results out faithfully is only tested.
   excess, and writing the heading and the outline, are only tested.
 - A marker is chosen for each empty combination, and a box for each other one. That the marker has no
   area is only tested.
+- A search never finds a set that's within an accepted relationship or an earlier finding, or one that's too
+  few to judge in its round. Adding up its combinations is only tested.
+- Searching again, with each finding accepted in turn, finds nothing more. That they can be accepted in any
+  order, and as the report writes them, is only tested.
+- A search goes on until no candidate has a p under 0.05 ÷ the number judged, and a round's winner has one.
+  It gives no result if one of its fits doesn't settle. Listing the candidates, choosing which relationships
+  to fit, each gain, df and p, that the winner has the largest gain, and that a search ends, are only tested.
 
 ## What's checked on every run
 The fit compares its totals with the observed ones, and gives no expected counts until each is within a
@@ -115,6 +172,9 @@ thousandth of a response.
   part of the rounds that are allowed.
 - **The whole command:** a script runs random surveys and options, and compares the table, the tooltips'
   numbers and the stated assumptions with a plain model. Another checks that `--out` spares the input.
+- **The search:** its limits, worked examples, and the published gains for Berkeley's admissions. A script
+  compares the reports on random surveys with a plain model, gives each finding back to `--accept`, and
+  checks that `--accept-found` writes the same bytes. The p is compared with reference values up to 99,225 df.
 - **Cleaning:** every Unicode character is tried between two others, and generated answers have to be
   counted by their words, however they're spaced.
 - **The picture:** a script reads the SVG back. Each tile's area is its count on one scale, no tile covers
