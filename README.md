@@ -30,7 +30,7 @@ as it can under the header `1,2`, rename a column.
 | `-w`, `--whether COLUMN` | Splits by just whether this column was answered. Name two or more columns in all. |
 | `-a`, `--accept A,B,…` | Accepts that these questions depend on each other, in any way. Repeat it for each relationship. With none, all are expected to be unrelated. |
 | `--skip-code TEXT` | Counts this answer, such as `NA`, as a skip too. It can be repeated. |
-| `--min-expected COUNT` | Never shades a tile whose expected count is below this. It's 5 by default, and at least 1. |
+| `--min-expected COUNT` | Never shades a tile whose expected count is below this, and sets what's too few for a search to judge. It's 5 by default, and at least 1. |
 | `--keep-order` | Splits in the order given. Otherwise the questions that make the strongest surprise go first. |
 | `--table` | Writes each tile's count, expected count, residual and verdict as CSV, in place of the picture. |
 | `--find` | Searches for further relationships, and writes a report in place of the picture. It can't go with `--table` or `--accept-found`. |
