@@ -1,11 +1,7 @@
 # Notes
 
 ## Open questions
-- Should a candidate with very many combinations need more than `--min-expected` in each? The search follows
-  the rule as it was given, but a gain runs high when combinations expect only a few. Of 100 made-up surveys
-  of two unrelated questions, with 6 expected in each combination, a relationship was found in 8 with 10
-  categories each, in 17 with 30, in 34 with 50, and in 78 with 100. With 50 expected in each, that last
-  fell to 8. Williams' correction of the gain is the usual remedy, but would change the report's numbers.
+None.
 
 ## Rules that must always hold
 1. Every response is in exactly one tile, so the tiles' counts add up to the number of responses.
@@ -24,6 +20,8 @@
 12. A tile that's worth a look is never shaded or outlined as a surprise.
 13. Nothing that's already accepted, or too few to judge in its round, is ever found.
 14. Searching again with everything found accepted finds nothing more.
+15. Merging loses no response.
+16. An answer that at least `--merge-under` responses gave keeps its name and its responses.
 
 ## Other rules
 - A surprise is a Pearson residual of 2 or more either way, with a darker shade from 4. Nothing corrects
@@ -46,9 +44,16 @@
   tiles that are worth a look go the same way.
 - Of equally good orders, the one that keeps the earlier questions first is used. With no surprise, the
   order is the one given.
-- When the order is chosen, a question that everyone answered alike is split last.
-- A question's categories are the answers that occur, so it has no skipped category if nobody skipped it.
-  A skip counts as one of them in the message about too many tiles.
+- When the order is chosen, a question with a single category, even if that's `(rare)`, is split last.
+- A question's categories are the answers that occur, after any merging, so it has no skipped category if
+  nobody skipped it. A skip counts as one of them in the message about too many tiles, and so does `(rare)`.
+- `--merge-under COUNT` makes one category, `(rare)`, of a question's answers that fewer than COUNT responses
+  gave, if there are two or more. It stands after the answers that are kept, and before the skip.
+- By rule 2, a skip is never merged, however few skipped. Nor does it count as one of those two answers.
+- A question that gets `(rare)` and keeps an answer that reads `(rare)` stops the run. Of several, the first
+  in `--table` is named. If that answer is under COUNT too, it's merged like any other.
+- COUNT is written in digits, and has no upper limit.
+- The heading says how many different answers each `(rare)` holds, below what the expected counts assume.
 - Two columns whose names are the same once they're cleaned stop the run, if that name is a question.
 - Cells may be separated by commas, semicolons, tabs or bars. A blank line isn't a response, but a row of
   blank cells is. A row with too few or too many cells stops the run, and so does having no responses.
@@ -56,6 +61,10 @@
 - `--out` may not be the input file, even as `< FILE`. Which file feeds a pipe can't be known.
 - A search follows the rounds that README.md gives. Ties between gains, and between the residuals of a
   finding's combinations, go as for the strongest surprise. `--accept-found` counts what's found as accepted.
+- A search doesn't correct a gain for thinly filled combinations, so it can find too much. Of 100 made-up
+  surveys of two unrelated questions, with 6 expected in each combination, a relationship was found in 8 with
+  10 categories each, in 17 with 30, in 34 with 50, and in 78 with 100. With 50 expected in each, that last
+  fell to 8.
 - A gain is worked out from expected counts that aren't rounded, and a p is compared before it's rounded.
 - A search's limits, of 6 questions and 100,000 tiles, hold for `--accept-found` too. A question with a single
   category counts as one of the 6.
