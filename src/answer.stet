@@ -1,21 +1,25 @@
 // What one person said to one question.
 import unicode
 
-// A skip is a case of its own, so that no text that someone writes can be mistaken for it.
-pub type Answer = given(Text) | skipped
+// A skip is a case of its own, so that no text that someone writes can be mistaken for it. So is
+// the category that a question's rare answers are merged into.
+pub type Answer = given(Text) | rare(different_answers: Int) | skipped
+
+pub const rare_name = "(rare)"
 
 const any_digit = ascii_set("0123456789")
 const zero_or_comma = ascii_set("0,")
 
-// Orders answers for reading: "5-9" comes before "10-14", case is ignored, and a skip comes last.
-// Answers that tie, such as "01" and "1", go by their characters' codes.
+// Orders answers for reading: "5-9" comes before "10-14", and case is ignored. Answers that tie,
+// such as "01" and "1", go by their characters' codes. Then come the merged answers, and a skip.
 pub fn in_reading_order(answers: [Answer]) -> List<Answer> {
   // No answer is merged with another, respelled or lost.
   claim is_permutation(result, answers)
 
   answers.sorted_by(answer => match answer {
     :given(text) => (0, reading_key(text), text)
-    :skipped => (1, List<(Int, Text)>(), "")
+    :rare(_) => (1, List<(Int, Text)>(), "")
+    :skipped => (2, List<(Int, Text)>(), "")
   })
 }
 
@@ -88,6 +92,7 @@ test "answers are ordered by their numbers and words, with a skip last" {
     :given("banana"),
     :given("wave 2"),
     :given("wave 10"),
+    :rare(2),
     :skipped,
   ]
   expect in_reading_order(ordered.reversed()) == ordered

@@ -20,19 +20,19 @@ pub fn Tally.new(names: [Text]) -> Tally {
   Tally { names }
 }
 
-// Counts a response, which has an answer for each question.
-pub fn Tally.add(edit self, take response: List<Answer>) {
+// Counts a response, which has an answer for each question, or several that are alike.
+pub fn Tally.add(edit self, take response: List<Answer>, count: Size = 1) {
   require response.size == @names.size
 
-  // It's counted once, under exactly the answers that it has, skips included.
-  claim @responses == old @responses + 1
-  claim @counts.get(old response) == ((old @counts).get(old response) else 0) + 1
+  // Each is counted once, under exactly the answers that it has, skips included.
+  claim @responses == old @responses + count
+  claim @counts.get(old response) == ((old @counts).get(old response) else 0) + count
   claim every other: List<Answer> {
     other == old response or @counts.get(other) == (old @counts).get(other)
   }
 
-  @counts.get_or_insert(response, 0) += 1
-  @responses += 1
+  @counts.get_or_insert(response, 0) += count
+  @responses += count
 }
 
 pub data Question { name: Text, answers: List<Answer> }

@@ -1,6 +1,7 @@
 // Writes the tiles' numbers as CSV.
 import csv
 import ./analysis { Analysis }
+import ./answer { rare_name }
 import ./surprise { residual_text }
 
 // Has a row for each combination. A skip is a blank cell, as it is in the input. Answers come
@@ -13,7 +14,11 @@ pub fn as_csv(analysis: Analysis) -> Text {
   )
   for cell, tile in analysis.tiles {
     for question in 0..crosstab.questions.size {
-      out.write_cell(if crosstab.answer(cell, question) is :given(text) { text } else { "" })
+      out.write_cell(match crosstab.answer(cell, question) {
+        :given(text) => text
+        :rare(_) => rare_name
+        :skipped => ""
+      })
     }
 
     out.write_cell("{tile.count}")

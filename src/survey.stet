@@ -255,8 +255,8 @@ fn answer_in(take cell: Text, column: Column, skip_codes: [Text]) -> Answer {
   claim (result is :skipped) == ((old cell).is_empty() or skip_codes.has(old cell))
 
   // An answer keeps its spelling, unless all that matters is that it was given.
-  claim if result is :given(text) {
-    text == if column.only_whether { "answered" } else { old cell }
+  claim if result is not :skipped {
+    result is :given(text) and text == if column.only_whether { "answered" } else { old cell }
   }
 
   if cell.is_empty() or skip_codes.has(cell) { return :skipped }

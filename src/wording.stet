@@ -1,6 +1,6 @@
 // The sentences in the picture, some of which the report shares.
 import ./analysis { Analysis }
-import ./answer { Answer }
+import ./answer { Answer, rare_name }
 import ./crosstab { Crosstab }
 import ./surprise { MinExpected, Tile, Verdict, mild_residual, residual_text, strong_residual }
 
@@ -12,8 +12,11 @@ const skipped_name = "(skipped)"
 
 // An answer that reads like a skip is put in quotes.
 pub fn answer_name(answer: Answer) -> Text {
-  :given(text) = answer else return skipped_name
-  if text == skipped_name { "“{text}”" } else { text }
+  match answer {
+    :given(text) => if text == skipped_name { "“{text}”" } else { text }
+    :rare(_) => rare_name
+    :skipped => skipped_name
+  }
 }
 
 expect answer_name(:given("(skipped)")) != answer_name(:skipped)
