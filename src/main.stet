@@ -5,11 +5,12 @@ import ./analysis { Analysis }
 import ./crosstab { Crosstab }
 import ./fit { Relationship }
 import ./listing
+import ./merging
 import ./options { Options, UsageError }
 import ./picture
 import ./report
 import ./search { Search }
-import ./survey
+import ./survey { Column }
 
 type NotUtf8 {}
 
@@ -22,6 +23,12 @@ fn is_input(path: Path, file: Path?) -> Bool {
   if file is some(named) { return io.is_same_file(named, path) }
   :ok(redirected) = Stdin.stat_file() else return false
   io.stat(path) is some(stat) and stat.is_same_file(redirected)
+}
+
+fn crosstab_for(options: Options, text: Str, columns: [Column]) -> Crosstab {
+  var tally = survey.read(text, columns, options.skip_codes)
+  if options.merge_under is some(count) { tally = merging.merged(tally, count.responses) }
+  Crosstab.of(tally, options.tile_limit())
 }
 
 fn output_for(
@@ -50,8 +57,7 @@ fn run(options: Options) {
   }
 
   text = io.reader_or_stdin(options.file?.path()).read_all().into_text() else fail NotUtf8 {}
-  crosstab = Crosstab.of(survey.read(text, columns, options.skip_codes), options.tile_limit())
-  output = output_for(options, crosstab, accepted)
+  output = output_for(options, crosstab_for(options, text, columns), accepted)
   io.save_or_print(options.out?.path(), add => add(output))
 }
 

@@ -16,6 +16,7 @@ pub data Options {
   file: cli.File?,  // CSV with a header and a row for each response, or else standard input
   accepted: List<Text>,  // questions that are known to depend on each other
   skip_codes: List<Text>,  // an answer, such as NA, that counts as skipped, as a blank one does
+  merge_under: MergeCount?,  // make one category of the answers that fewer responses than this gave
   min_expected: MinExpected = 5.0,  // never shade a tile whose expected count is below this
   keep_order: Bool,  // split in the order that the questions are named
   table: Bool,  // write the tiles' numbers as CSV, and not the picture
@@ -28,8 +29,28 @@ pub Options is cli.Cli {
   file as "FILE",
   accepted as "-a --accept COLUMN,COLUMN...",
   skip_codes as "--skip-code TEXT",
+  merge_under as "--merge-under COUNT",
   min_expected as "--min-expected COUNT",
   out as "-o --out FILE"
+}
+
+// A whole number, 1 or more, however large.
+pub data MergeCount { responses: Int }
+
+pub MergeCount is Shown {
+  fn text(self) -> Text { "{@responses}" }
+}
+
+pub MergeCount is FromText {
+  misfit = "must be a whole number, 1 or more"
+
+  fn read(text: Str) -> MergeCount? {
+    digits = text.trim_prefix("+").trim_start_chars("0")
+    if digits.is_empty() or not digits.bytes.all(byte => byte.is_digit()) { return none }
+
+    // No answer is given as often as the largest Int, so any larger count merges the same ones.
+    MergeCount { responses: digits.to_int() else Int.max_value() }
+  }
 }
 
 pub type Split =
