@@ -399,9 +399,11 @@ test "a repeated header is named even if it starts with a byte order mark and a 
 }
 
 // Returns the lines of the heading that say what was found.
-fn findings(svg: Str) -> List<Text> {
+fn findings(svg: Str) -> List<Text> { heading_lines(svg, size: 14) }
+
+fn heading_lines(svg: Str, size: Int) -> List<Text> {
   svg.lines()
-    .filter(line => line.contains("font-size='14'"))
+    .filter(line => line.starts_with("<text y=") and line.contains("font-size='{size}'"))
     .map(line => Text((line.cut('>').1 else panic("it's a tag")).trim_suffix("</text>")))
 }
 
@@ -798,6 +800,26 @@ test "answers that would make too many tiles are allowed once they're merged" wi
 test "a question whose answers are all merged leaves nothing to test" with scenarios {
   rows = List.filled_by(30, at => "{at + 1},{if at % 2 == 0 { "paper" } else { "online" }}\n")
   expect_report("-q id -q form --merge-under 2", "id,form\n" + rows.join(""), "Nothing to test.\n")
+}
+
+test "the heading says how many answers each merge holds, in the order named" with scenarios {
+  // form and job go together, so they're split first. form's one rare answer isn't merged.
+  input = survey_of("job,form,language", [
+    ("nurse,paper,en", 20),
+    ("nurse,paper,ar", 4),
+    ("clerk,online,en", 20),
+    ("clerk,online,pl", 3),
+    ("clerk,phone,so", 1),
+  ]) + List.filled_by(1000, at => "job {at},online,en\n").join("")
+  with_tool(() => {
+    drawn = run_command("-q language -q form -q job --merge-under 5", input: input).stdout
+    expect drawn.contains(">1,048 responses by form, job and language<")
+    expect heading_lines(drawn, size: 13)[1..]
+      == ["language: (rare) holds 3 answers", "job: (rare) holds 1,000 answers"]
+    expect drawn.contains("<title>form: online, job: (rare), language: en\n1,000 responses")
+    expect run_command("-q form -w job --merge-under 5", input: input)
+      == run_command("-q form -w job", input: input)
+  })
 }
 
 test "a skip is never merged, however few skipped" with scenarios {

@@ -58,6 +58,19 @@ pub fn assumptions(analysis: Analysis) -> Text {
   "Expected counts allow for how these are related, and for nothing else: {groups.join("; ")}."
 }
 
+// Has a line for each question with a merge, as in "language: (rare) holds 10 answers".
+pub fn merges(crosstab: Crosstab) -> List<Text> {
+  var lines = List<Text>()
+  for question in crosstab.questions {
+    for answer in question.answers {
+      :rare(held) = answer else continue
+      lines.push("{question.name}: {rare_name} holds {held.with_commas()} answers")
+    }
+  }
+
+  lines
+}
+
 pub fn finding(analysis: Analysis, order: [Int]) -> Text {
   if surprise.strongest(analysis.tiles) is some(cell) {
     place = combination(analysis.crosstab, order, cell)
