@@ -66,3 +66,14 @@ code=0
 [ "$code" = 1 ]
 [ ! -e ids.svg ]
 grep -qF '1,000,000, and d has the most categories: 1,200' err
+
+# Merging brings a million responses down to exactly a million tiles. Each question keeps 999
+# answers, and has 500,000 more that are given once.
+awk 'BEGIN {
+  print "a,b"
+  for (n = 0; n < 500000; n++) print n % 999 ",id " n "\nid " n "," n % 999
+}' > in.csv
+timeout 60 "$PROGRAM" in.csv -q a -q b --merge-under 2 --table | tr -d '"' > tiles.csv
+[ "$(awk -F, 'NR > 1 { tiles++; total += $3 } END { print tiles, total }' tiles.csv)" = "1000000 1000000" ]
+timeout 60 "$PROGRAM" in.csv -q a -q b --merge-under 2 > out.svg
+[ "$(grep -c '>[ab]: (rare) holds 500,000 answers<' out.svg)" = 2 ]

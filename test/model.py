@@ -4,6 +4,18 @@ import itertools
 import math
 
 
+def merged(responses, count, name):
+    """Returns the responses with the rare answers renamed, and how many answers that is in each question."""
+    columns, held = [], []
+    for column in zip(*responses):
+        rare = {answer for answer in set(column) if answer != "" and column.count(answer) < count}
+        if len(rare) == 1:
+            rare = set()
+        columns.append([name if answer in rare else answer for answer in column])
+        held.append(len(rare))
+    return list(zip(*columns)), held
+
+
 def cells(responses, key):
     """Returns every combination of the answers that occur, in the order of the table."""
     return list(itertools.product(*(sorted(set(answers), key=key) for answers in zip(*responses))))
