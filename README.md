@@ -30,6 +30,7 @@ as it can under the header `1,2`, rename a column.
 | `-w`, `--whether COLUMN` | Splits by just whether this column was answered. Name two or more columns in all. |
 | `-a`, `--accept A,B,…` | Accepts that these questions depend on each other, in any way. Repeat it for each relationship. With none, all are expected to be unrelated. |
 | `--skip-code TEXT` | Counts this answer, such as `NA`, as a skip too. It can be repeated. |
+| `--merge-under COUNT` | In each question, makes one category, `(rare)`, of the answers that fewer than COUNT responses gave. COUNT is a whole number, 1 or more. |
 | `--min-expected COUNT` | Never shades a tile whose expected count is below this, and sets what's too few for a search to judge. It's 5 by default, and at least 1. |
 | `--keep-order` | Splits in the order given. Otherwise the questions that make the strongest surprise go first. |
 | `--table` | Writes each tile's count, expected count, residual and verdict as CSV, in place of the picture. |
@@ -98,6 +99,22 @@ A search takes 6 questions at most, or exits with 2, and 100,000 tiles, or exits
 about a second if it finds nothing, and 20 seconds if it finds nearly everything. Combinations that never
 occur can slow every fit, and then it can take minutes.
 
+## Merging the answers that few people gave
+A long tail of small answers leaves tiles white, and candidates too few to judge. With `--merge-under 50`, the
+answers to a question that fewer than 50 responses gave become one category, `(rare)`. The picture, `--table`,
+a search and the limits on tiles all work on the merged categories. The picture's heading has a line for each
+question with a merge, such as `language: (rare) holds 10 answers`, which counts different answers.
+
+**Differences among the merged answers can no longer be seen.** If one small language skips often and another
+seldom does, `(rare)` may look just as expected. And a surprise in `(rare)` needn't hold for each answer in it.
+
+- Each question is counted alone, over all the responses, after cleaning.
+- A skip is never merged, however few skipped, so `--whether` has nothing to merge.
+- If a question has just one answer under COUNT, it's kept as it is.
+- `(rare)` stands after the answers that are kept, and before the skip. It stays even if it's under COUNT itself.
+- If a question would get `(rare)` and also keep an answer that reads `(rare)`, it exits with 1, writes nothing,
+  and names the question.
+
 ## How text is cleaned
 Answers, skip codes, and column names in the header and in options are all cleaned by one rule. The picture
 and `--table` show the cleaned text, and a cell with nothing left is a skip.
@@ -135,8 +152,13 @@ up, accepts good input and writes the results out faithfully is only tested.
 - Each answer is read from below its own column's name. It's a skip exactly when it's blank or a skip code,
   and otherwise keeps its spelling, or becomes "answered" under `--whether`. Cleaning the text first is only
   tested.
-- Each response is in exactly one tile, the one with its own answers and skips, and a tile counts no other
-  response. A question's categories are just those that occur, once each.
+- Merging loses no response. An answer that at least COUNT responses gave keeps its name and exactly its
+  responses, and so does a skip, however few skipped. A response's answers stay together.
+- The answers that are picked for merging are just those under COUNT, in a question that has two or more. A
+  question is refused just when it also keeps an answer that reads `(rare)`. Reading COUNT, where `(rare)`
+  stands, and the heading's lines are only tested.
+- Each response is in exactly one tile, the one with its own answers and skips after any merging, and a tile
+  counts no other response. A question's categories are just those that occur, once each.
 - There are never more than 1,000,000 tiles. That up to a million are allowed, and which question a refusal
   names, are only tested.
 - Sorting a question's answers never merges, respells or loses one. The order that it gives is only tested.
@@ -175,6 +197,8 @@ thousandth of a response.
 - **The search:** its limits, worked examples, and the published gains for Berkeley's admissions. A script
   compares the reports on random surveys with a plain model, gives each finding back to `--accept`, and
   checks that `--accept-found` writes the same bytes. The p is compared with reference values up to 99,225 df.
+- **Merging:** a script recodes random surveys by a plain model, and checks that `--merge-under` gives the same
+  table, report, tiles and labels as those do, and the heading's lines.
 - **Cleaning:** every Unicode character is tried between two others, and generated answers have to be
   counted by their words, however they're spaced.
 - **The picture:** a script reads the SVG back. Each tile's area is its count on one scale, no tile covers
