@@ -143,8 +143,11 @@ ways to write numbers, such as decimal commas (`0,25`) or no digit before the po
 of order.
 
 ## What's proved
-These are about the steps from the CSV to the tiles, when they finish. That the command joins those steps
-up, accepts good input and writes the results out faithfully is only tested.
+Each rule is proved of one step from the CSV to the tiles, whenever that step gives a result. It's only tested
+that the command joins the steps up, accepts good input, doesn't crash, and writes the results faithfully into
+the picture, the table and the report.
+
+**Reading and counting**
 - Each row below the header is one response, and the tiles' counts add up exactly to the number of them.
   Choosing the separator is only tested.
 - A row that repeats the header is never counted: the input is refused. That no other row is taken for the
@@ -152,37 +155,45 @@ up, accepts good input and writes the results out faithfully is only tested.
 - Each answer is read from below its own column's name. It's a skip exactly when it's blank or a skip code,
   and otherwise keeps its spelling, or becomes "answered" under `--whether`. Cleaning the text first is only
   tested.
-- Merging loses no response. An answer that at least COUNT responses gave keeps its name and exactly its
-  responses, and so does a skip, however few skipped. A response's answers stay together.
-- The answers that are picked for merging are just those under COUNT, in a question that has two or more. A
-  question is refused just when it also keeps an answer that reads `(rare)`. Reading COUNT, where `(rare)`
-  stands, and the heading's lines are only tested.
 - Each response is in exactly one tile, the one with its own answers and skips after any merging, and a tile
   counts no other response. A question's categories are just those that occur, once each.
 - There are never more than 1,000,000 tiles. That up to a million are allowed, and which question a refusal
   names, are only tested.
 - Sorting a question's answers never merges, respells or loses one. The order that it gives is only tested.
-- The fit ends on every table, with expected counts or a refusal. How soon it ends, and that it doesn't
-  refuse, are only tested.
-- For each accepted relationship, the fit groups together just the tiles that answer its questions alike.
-  Every question is in some grouping, and one that the fit adds is of a single question. The arithmetic on
-  those groups is only tested.
+
+**Merging**
+- Merging loses no response, and a response's answers stay together. An answer that at least COUNT responses
+  gave keeps its name and exactly its responses. So does a skip, however few skipped.
+- The answers picked for merging are just those under COUNT, in a question that has two or more of them. Such
+  a question is refused exactly when it also keeps an answer that reads `(rare)`. That all the picked answers
+  then end up in `(rare)`, where it stands, and reading COUNT, are only tested.
+
+**Expected counts**
+- The fit never runs forever. How soon it ends, and that it ends with expected counts, are only tested.
+- For each accepted relationship, the fit adds up together just the tiles that have the same answers to its
+  questions. Each remaining question is added up alone, so no other relationship is assumed. The arithmetic on
+  those totals is only tested.
+
+**Shades and markers**
 - A tile whose expected count is below the minimum is never a surprise, and only a surprise is given a
   blue or orange shade. Every other tile is judged by its own residual: 2 or more means blue and −2 or less
-  orange, dark from 4 either way. The residual's formula, that a tile gets its own expected count from the
-  fit, and writing the shade into the SVG, are only tested.
-- A tile is picked as worth a look whenever one meets that rule, and the one that's picked meets it. Such a
-  tile is given the white shade, and is never picked as the strongest surprise. That the pick has the largest
-  excess, and writing the heading and the outline, are only tested.
-- A marker is chosen for each empty combination, and a box for each other one. That the marker has no
-  area is only tested.
-- A search never finds a set that's within an accepted relationship or an earlier finding, or one that's too
-  few to judge in its round. Adding up its combinations is only tested.
-- Searching again, with each finding accepted in turn, finds nothing more. That they can be accepted in any
-  order, and as the report writes them, is only tested.
-- A search goes on until no candidate has a p under 0.05 ÷ the number judged, and a round's winner has one.
-  It gives no result if one of its fits doesn't settle. Listing the candidates, choosing which relationships
-  to fit, each gain, df and p, that the winner has the largest gain, and that a search ends, are only tested.
+  orange, dark from 4 either way. The residual's formula, and that a tile gets its own expected count from the
+  fit, are only tested.
+- If any tiles are worth a look, one of them is picked for the heading, and otherwise none is. Such a tile stays
+  white, and is never the strongest surprise. That the pick has the largest excess is only tested.
+- A marker is chosen for each empty combination, and a box for each other one. That a box's area is its count,
+  and that a marker has none, are only tested.
+
+**The search**
+- It never finds a relationship that's within an accepted one or an earlier finding, or that's too few to judge
+  in its round. Adding up the expected counts that decide "too few" is only tested.
+- Searching again, with the findings accepted in the order found, finds nothing more. That this holds in any
+  order, and for the names as the report writes them, is only tested.
+- It doesn't stop while a candidate has a p under 0.05 ÷ the number judged, and it gives no result if one of its
+  fits doesn't settle.
+- That a finding is the right one is only tested. This covers listing the candidates, choosing which
+  relationships to fit, each gain, df and p, and that each finding passed and had its round's largest gain. That
+  a search ends is also only tested.
 
 ## What's checked on every run
 The fit compares its totals with the observed ones, and gives no expected counts until each is within a
