@@ -49,3 +49,53 @@ categories. The owner has already decided to keep that rule.
 ### Also noticed
 tiles.csv, at the top of the project, is 31 MB of `--table` output that was committed in 2ef2e2b. Nothing reads it,
 and it should be removed.
+
+## 2027-01-09, second review, at 42f8e5c
+**One small bug was found,** in how the picture's heading reads. No count, fit or shade was seen to break a rule.
+
+### What was tried
+- 400 lopsided surveys with odd column names. Shuffling the rows, changing the separator, or giving the findings
+  back to `--accept` left the picture the same. Shuffling the questions and relationships kept each tile's numbers
+  and verdict, and a second search found nothing more.
+- 200 surveys with copied, routed or banded questions, and up to 60,000 tiles. Each had all pairs, all triples or
+  its findings accepted. The counts were exact, and each run took 10 seconds at most.
+- Six pictures in Chromium, with Arabic, Hebrew and long Russian text, six questions, and empty blocks at the
+  edges. A picture with every Unicode character in its answers was well-formed XML.
+- Odd values for `--min-expected`, `--accept` and `--out`, other paths to the input, UTF-16, line numbers after
+  cells with line breaks, extra header rows, and how often chance shades a tile.
+
+### Bug
+1. **A right-to-left answer can scramble the heading's strongest surprise.** Give the header `1. Language,2. Age`,
+   60 rows of `English,65+`, and 40 rows with the language `العربية` and the age `18-24`. Run
+   `-q '1. Language' -q '2. Age'`, and open the picture in Chromium.
+   - It should show `1. Language:`, the Arabic word, and then `, 2. Age: 18-24`, so that each answer stands by
+     its own question.
+   - It shows `1. Language: 2 ,`, the Arabic word, and then `. Age: 18-24`. The language reads as 2.
+
+   An answer's invisible marks reach past it too. With the columns `language,age`, and `Arabic` followed by U+202E
+   in those 40 rows, the heading shows `language: Arabic42-81 :ega ,`. The tiles and axes are right in both.
+
+### For the owner to decide
+These follow on from the eight above, which are still open.
+
+9. **A search can miss a very strong relationship of three questions.** Take 500 responses for each mix of two
+   languages and two forms. Income is skipped by 200 for English on paper and for Spanish online, and by 50 for
+   each of the others. `-q language -q form -w income -a language,form --find` prints only two `Not found` lines,
+   each with p = 1.0000, though all eight tiles are surprises. `language,form,income` is never tried, since its
+   pairs didn't pass. With those accepted by hand, it's found with a gain of 253.15. README.md's warning on
+   "Not found" names only too few responses. Should it name this too, or the report say what wasn't tried?
+10. **Extra header rows are counted as responses, with no warning.** Some survey tools put each question's wording
+    and id in two rows under the header. Take 500 English responses with 50 skipping income, and 500 Spanish with
+    250. `--find` finds the relationship, with a gain of 203.50. With those two rows it counts 1,002 responses and
+    four languages, and says `Too few to judge`, even with `--merge-under 10`. Should README.md say to remove them?
+11. **A skip code applies to every question.** If `NA` means no answer for income and North America for region,
+    `-q region -w income --skip-code NA` counts all of North America as having skipped region. Should README.md
+    warn of that, or a code be able to name its column?
+12. **The footnote understates chance.** It says that chance can lightly shade "up to one tile in twenty". With two
+    shuffled questions and 10,000 tiles, 562 were lightly shaded when each expected 9. When each expected 1, under
+    `--min-expected 1`, 743 were. Should it say "about"?
+13. **A single fit can take a minute, and prints nothing meanwhile.** With 100 responses to eight related
+    five-point questions, and all 28 pairs accepted, `--table` took 67 seconds. With 300 responses it took 1.5.
+    README.md warns of slow fits only for a search. Should it say so for the picture and the table too?
+
+tiles.csv is still committed.
