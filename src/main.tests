@@ -574,6 +574,78 @@ test "a candidate that's too few to judge doesn't make it harder for another to 
   )
 }
 
+const skips_by_language: List<(Str, Int)> = [
+  ("English,x", 900),
+  ("English,", 100),
+  ("Spanish,x", 300),
+  ("Spanish,", 150),
+  (",x", 3),
+]
+
+test "a few people who skip a question don't stop a search" with scenarios {
+  input = survey_of("language,income", skips_by_language)
+  report = """
+    Found: language,income (gain 111.22, df 2, p < 0.0001)
+      language: Spanish, income: (skipped) — 150 responses, 77.43 expected
+
+    """
+  expect_report("-q language -w income", input, report)
+  with_tool(() => {
+    expect run_command("-q language -w income --accept-found", input: input)
+      == run_command("-q language -w income -a language,income", input: input)
+  })
+}
+
+test "a few skips don't undo a merge" with scenarios {
+  input = survey_of("language,income", skips_by_language)
+    + List.filled_by(10, at => "L{at},x\n".repeat(5)).join("")
+  report = """
+    Found: language,income (gain 129.75, df 3, p < 0.0001)
+      language: Spanish, income: (skipped) — 150 responses, 74.85 expected
+
+    """
+  expect_report("-q language -w income --merge-under 50", input, report)
+}
+
+test "a rare answer, or a rare skip under --whether, is still too few to judge" with scenarios {
+  input = survey_of("language,form,income", [
+    ("English,paper,x", 60),
+    ("English,online,x", 40),
+    ("Spanish,paper,x", 40),
+    ("Spanish,online,x", 60),
+    ("Polish,paper,x", 3),
+    (",online,x", 2),
+    ("Spanish,paper,", 4),
+  ])
+  report = """
+    Too few to judge: language,form
+    Too few to judge: language,income
+    Too few to judge: form,income
+
+    """
+  expect_report("-q language -q form -w income", input, report)
+}
+
+test "a candidate is judged if it only has enough with its skips" with scenarios {
+  input = survey_of("job,town", [
+    ("nurse,Leeds", 200),
+    ("nurse,York", 20),
+    ("nurse,", 80),
+    ("pilot,Leeds", 10),
+    ("pilot,York", 10),
+    ("pilot,", 10),
+    (",Leeds", 50),
+    (",York", 10),
+    (",", 40),
+  ])
+  report = """
+    Found: job,town (gain 26.06, df 4, p < 0.0001)
+      job: pilot, town: Leeds — 10 responses, 18.14 expected
+
+    """
+  expect_report("-q job -q town", input, report)
+}
+
 test "a search may have nothing to test" with scenarios {
   input = survey_of("form,year,income", [
     ("paper,2026,x", 14),
