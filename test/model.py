@@ -138,15 +138,26 @@ def candidates(sizes, accepted):
     ]
 
 
-def search(all_cells, counts, accepted, minimum):
+def is_too_few(sums, group, minimum, whether):
+    """`sums` has each combination's expected count, and `whether` has the questions named by --whether."""
+
+    def is_thin(keys):
+        return sum(sums[key] < minimum for key in keys) > len(keys) / 5
+
+    def has_skip(key):
+        return any(answer == "" and question not in whether for question, answer in zip(group, key))
+
+    return is_thin(sums) and is_thin([key for key in sums if not has_skip(key)])
+
+
+def search(all_cells, counts, accepted, minimum, whether):
     """Returns (outcome, questions, (gain, df, p), (answers, count, expected)) for each entry of the report."""
     sizes = [len(set(answers)) for answers in zip(*all_cells)]
     old = unrounded_fit(all_cells, counts, accepted)
     groups = candidates(sizes, accepted)
     judged = {}
     for group in groups:
-        sums = rounded(totals(old, group))
-        if sum(value < minimum for value in sums.values()) > len(sums) / 5:
+        if is_too_few(rounded(totals(old, group)), group, minimum, whether):
             continue
         new = unrounded_fit(all_cells, counts, accepted + [group])
         gain = max(0, 2 * sum(count * math.log(new[cell] / old[cell]) for cell, count in counts.items()))
@@ -160,4 +171,4 @@ def search(all_cells, counts, accepted, minimum):
     observed, sums = totals(counts, found), rounded(totals(old, found))
     key = first_largest({key: abs(residual(observed[key], value)) for key, value in sums.items() if value >= minimum})
     entry = ("Found", found, judged[found], (key, observed[key], sums[key]))
-    return [entry] + search(all_cells, counts, accepted + [found], minimum)
+    return [entry] + search(all_cells, counts, accepted + [found], minimum, whether)

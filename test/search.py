@@ -29,6 +29,18 @@ def random_responses(rng, question_count):
     return rng.choices(cells, weights.values(), k=rng.choice([30, 150, 1000, 8000]))
 
 
+def responses_with_few_skips(rng, question_count):
+    """In each question a few people may skip, or give a rare answer. "answered" is then only an answer."""
+    responses = [list(row) for row in random_responses(rng, question_count)]
+    for question in range(question_count):
+        for row in responses:
+            row[question] = row[question] or "answered"
+        for answer in rng.choice([[], [""], [""], ["", "zero"]]):
+            for row in rng.sample(responses, rng.choice([1, 3, 25])):
+                row[question] = answer
+    return responses
+
+
 def run(options):
     return subprocess.check_output([os.environ["PROGRAM"], "in.csv"] + options).decode()
 
@@ -72,27 +84,31 @@ def check_accepting(options, report):
         assert run(options + output + ["--accept-found"]) == run(options + output + found), options
 
 
-def check(rng):
+def check(rng, draw_responses, whether_share):
     """Returns whether the model could fit this survey. It's too slow if empty tiles make a fit creep."""
     names = rng.sample(NAMES, rng.choice([2, 3, 3, 4, 4, 5, 6]))
-    responses = random_responses(rng, len(names))
+    responses = draw_responses(rng, len(names))
     with open("in.csv", "w", newline="", encoding="utf-8") as file:
         csv.writer(file, quoting=csv.QUOTE_ALL).writerows(row[::-1] for row in [names] + responses)
 
     accepted = [rng.sample(range(len(names)), rng.randint(1, min(3, len(names)))) for _ in range(rng.choice([0, 0, 1, 3]))]
     minimum = rng.choice([1, 5, 12.5])
-    options = [f"--question={name}" for name in names] + [f"--min-expected={minimum}"]
+    whether = [at for at in range(len(names)) if rng.random() < whether_share]
+    options = [f"--{'whether' if at in whether else 'question'}={name}" for at, name in enumerate(names)]
+    options += [f"--min-expected={minimum}"]
     options += [f"--accept={written(model.part(names, group))}" for group in accepted]
     report = run(options + ["--find"])
     check_accepting(options, report)
 
+    responses = [tuple("answered" if cell and at in whether else cell for at, cell in enumerate(row)) for row in responses]
     cells = model.cells(responses, key=lambda answer: (answer == "", answer))
     try:
-        check_report(report, model.search(cells, collections.Counter(responses), accepted, minimum), names)
+        check_report(report, model.search(cells, collections.Counter(responses), accepted, minimum, whether), names)
     except model.TooSlow:
         return False
     return True
 
 
-compared = sum(check(random.Random(seed)) for seed in range(SURVEYS))
-assert compared >= 0.95 * SURVEYS, compared
+for kind in [(random_responses, 0), (responses_with_few_skips, 0.3)]:
+    compared = sum(check(random.Random(seed), *kind) for seed in range(SURVEYS))
+    assert compared >= 0.95 * SURVEYS, compared
