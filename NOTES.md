@@ -22,6 +22,8 @@ None.
 14. Searching again with everything found accepted finds nothing more.
 15. Merging loses no response.
 16. An answer that at least `--merge-under` responses gave keeps its name and its responses.
+17. A candidate is judged if at most a fifth of all its combinations expect too few, whatever those without a
+    skip expect.
 
 ## Other rules
 - A surprise is a Pearson residual of 2 or more either way, with a darker shade from 4. Nothing corrects

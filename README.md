@@ -81,6 +81,8 @@ those that expect at least the minimum. Then comes each candidate of the last ro
   skipping depends on age. A later finding may explain an earlier one, which stays in the report.
 - **Doubt a finding that has hundreds of df and few responses for each.** Chance alone passes more often
   there. NOTES.md has the numbers.
+- **A few skips don't stop a search, but they still count in it.** Chance can pass somewhat more often when many
+  combinations with a skip are thin.
 
 The search starts from the accepted relationships, and goes in rounds.
 
@@ -88,10 +90,12 @@ The search starts from the accepted relationships, and goes in rounds.
    three or more, each set left by dropping one question must be within one. A question with a single
    category is in none. Candidates are ordered by size, and then by their questions, as they were named.
 2. It's too few to judge in this round if more than a fifth of its own questions' combinations expect under
-   `--min-expected`. Each adds up its tiles' expected counts, and rounds the sum to six places.
+   `--min-expected`, and that's also so among just those that have no skip of a `--question` column. A skip
+   under `--whether` counts both times. Each combination adds up its tiles' expected counts, and rounds the sum
+   to six places.
 3. Any other is fitted again with it accepted too. Its *gain* is 2 × the sum of count × ln(new expected ÷ old
    expected), and never below 0. Its *df* is the product of its questions' numbers of categories, each less
-   one, and its *p* is the chi-squared upper tail for those.
+   one, and its *p* is the chi-squared upper tail for those. All three take in every skip.
 4. It passes if p is under 0.05 ÷ the number judged in this round. The passing one with the largest gain is
    found, and is accepted from the next round. When none passes, the search ends.
 
@@ -186,7 +190,8 @@ the picture, the table and the report.
 
 **The search**
 - It never finds a relationship that's within an accepted one or an earlier finding, or that's too few to judge
-  in its round. Adding up the expected counts that decide "too few" is only tested.
+  in its round. A candidate that has enough with its skips, or without them, is always judged. Adding up the
+  expected counts that decide "too few", and picking the combinations that have no skip, are only tested.
 - Searching again, with the findings accepted in the order found, finds nothing more. That this holds in any
   order, and for the names as the report writes them, is only tested.
 - It doesn't stop while a candidate has a p under 0.05 ÷ the number judged, and it gives no result if one of its

@@ -37,7 +37,7 @@ fn output_for(
   take accepted: List<Relationship>,
 ) -> Text {
   if options.searches() {
-    outcome = Search(crosstab, accepted, options.min_expected)
+    outcome = Search(crosstab, accepted, options.min_expected, options.whether())
     if options.find { return report.as_text(crosstab, outcome) }
     accepted = search.with_found(accepted, outcome.found)
   }

@@ -112,6 +112,16 @@ pub fn Options.columns(self) -> List<Column> {
   columns
 }
 
+// Returns the positions of the questions that --whether names.
+pub fn Options.whether(self) -> List<Int> {
+  var positions = List<Int>()
+  for at, split in @questions {
+    if split is :whether(_) { positions.push(at) }
+  }
+
+  positions
+}
+
 // Each --accept is a row of CSV, so that a name with a comma in it can be quoted.
 pub fn Options.relationships(self, columns: [Column]) -> List<Relationship> {
   @accepted.map(text => {

@@ -38,7 +38,7 @@ expect p_text(0.000099) == "p < 0.0001" and p_text(0.0001) == "p = 0.0001"
 // Describes the combination that's furthest from what was expected.
 fn example(crosstab: Crosstab, trial: Trial) -> Text {
   combination = surprise.largest_residual(trial.combinations)
-    else panic("four in five of a finding's combinations are judged")
+    else panic("some of a finding's combinations are judged")
   cell = crosstab.grid.first_cell_with(trial.questions, combination)
   place = wording.combination(crosstab, trial.questions, cell)
   "{without_controls(place)} — {wording.counts(trial.combinations[combination])}"

@@ -14,24 +14,38 @@ pub data Evidence { gain: F64, df: Int, p: F64 }
 pub data Trial {
   questions: Relationship,
   combinations: List<Tile>,  // The tiles that there would be with just these questions.
+  unskipped: List<Tile>,     // Those of them that have no skip of a --question column.
   evidence: Evidence?,       // None if it's too few to judge.
 }
 
-// Whether at most a fifth of the combinations expect less than the minimum.
 pub spec fn Trial.has_enough(self, min_expected: MinExpected) -> Bool {
-  5 * @combinations.count(each => not (each.expected >= min_expected)) <= @combinations.size
+  expect_enough(@combinations, min_expected) or expect_enough(@unskipped, min_expected)
 }
 
-// Returns a trial for each candidate, in their order.
+// Whether at most a fifth of the combinations expect less than the minimum.
+spec fn expect_enough(combinations: [Tile], min_expected: MinExpected) -> Bool {
+  5 * combinations.count(each => not (each.expected >= min_expected)) <= combinations.size
+}
+
+// Returns a trial for each candidate, in their order. `whether` has the questions that are only
+// split by whether they were answered.
 pub fn trials(
   crosstab: Crosstab,
   accepted: [Relationship],
   min_expected: MinExpected,
+  whether: [Int] = [],
 ) -> List<Trial> {
   claim if succeeds {
     every trial in result {
       is_new(trial.questions, accepted)
         and (trial.evidence is not none) == trial.has_enough(min_expected)
+    }
+  }
+
+  // Leaving out the skips never costs a candidate its trial.
+  claim if succeeds {
+    every trial in result {
+      if expect_enough(trial.combinations, min_expected) { trial.evidence is not none }
     }
   }
 
@@ -45,14 +59,15 @@ pub fn trials(
   expected = expected_under(crosstab, accepted)
   candidates.candidates(crosstab.grid, accepted).map(questions => {
     combinations = combinations_of(crosstab, questions, expected, min_expected)
-    too_small = combinations.count(each => each.verdict is :not_judged)
-    evidence: Evidence? = if 5 * too_small > combinations.size {
+    unskipped = without_skips(crosstab, questions, combinations, whether)
+    is_too_few = are_too_thin(combinations, min_expected) and are_too_thin(unskipped, min_expected)
+    evidence: Evidence? = if is_too_few {
       none
     } else {
       evidence_for(crosstab, accepted, questions, expected)
     }
 
-    Trial { questions, combinations, evidence }
+    Trial { questions, combinations, unskipped, evidence }
   })
 }
 
@@ -96,6 +111,31 @@ fn combinations_of(
   var counts = List.filled(margin.targets.size, Size(0))
   for cell, group in margin.group_of_cell { counts[group] += crosstab.counts[cell] }
   surprise.judge(counts, margin.targets, min_expected)
+}
+
+// A skip under --whether stays, since it's the very thing that's being asked about.
+fn without_skips(
+  crosstab: Crosstab,
+  questions: Relationship,
+  combinations: [Tile],
+  whether: [Int],
+) -> List<Tile> {
+  asked = questions.filter(question => not whether.has(question))
+  var kept = List<Tile>()
+  for at, combination in combinations {
+    cell = crosstab.grid.first_cell_with(questions, at)
+    if asked.all(question => crosstab.answer(cell, question) is not :skipped) {
+      kept.push(combination)
+    }
+  }
+
+  kept
+}
+
+fn are_too_thin(combinations: [Tile], min_expected: MinExpected) -> Bool {
+  claim result == not expect_enough(combinations, min_expected)
+
+  5 * combinations.count(each => each.expected >= min_expected) < 4 * combinations.size
 }
 
 fn evidence_for(

@@ -54,11 +54,16 @@ test "unrelated questions gain nothing, and never less" (rows: [Weight; 3], colu
 }
 
 fn judged(gain: F64, p: F64) -> Trial {
-  Trial { questions: [0, 1], combinations: [], evidence: Evidence { gain, df: 1, p } }
+  Trial {
+    questions: [0, 1],
+    combinations: [],
+    unskipped: [],
+    evidence: Evidence { gain, df: 1, p },
+  }
 }
 
 test "a pass needs a p under 0.05, shared among just the candidates that were judged" {
-  too_few = Trial { questions: [0, 1], combinations: [], evidence: none }
+  too_few = Trial { questions: [0, 1], combinations: [], unskipped: [], evidence: none }
   expect winner([too_few, judged(4.0, 0.0499)]) == 1
   expect winner([judged(4.0, 0.05)]) is none
   expect winner([judged(0.0, 1.0), judged(5.0, 0.0249)]) == 1
