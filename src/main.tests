@@ -343,6 +343,45 @@ test "names and skip codes are cleaned too, and a joiner is an answer" with scen
   expect_table("-w 'your  income' -q form --skip-code 'no\u{a0}answer'", input, listed)
 }
 
+test "a cell with only direction marks is a skip, and they don't split a category" with scenarios {
+  input = "form,income\n"
+    + "paper,\u{200e}\n"
+    + "paper,\n"
+    + "paper,\u{200c}\n"
+    + "online,low\n"
+    + "\u{200f}online\u{200e},\u{200f}\n"
+    + "on\u{202e}line,"
+    + "\u{61c}\u{202a}\u{202b}\u{202c}\u{202d}\u{202e}\u{2066}\u{2067}\u{2068}\u{2069}\n"
+  listed = """
+    form,income,count,expected,residual,verdict
+    online,answered,1,1.00,,not_judged
+    online,,2,2.00,,not_judged
+    paper,answered,1,1.00,,not_judged
+    paper,,2,2.00,,not_judged
+
+    """
+  expect_table("-q form -w income", input, listed)
+}
+
+test "direction marks go before spaces and accents are cleaned, in names too" with scenarios {
+  input = "\u{202b}view\u{202c},form\n"
+    + "not \u{200e} at all,paper\n"
+    + "not at all,paper\n"
+    + "\u{2067} not at all \u{2069},paper\n"
+    + "NA\u{200e},paper\n"
+    + "NA,paper\n"
+    + "cafe\u{200e}\u{301},paper\n"
+    + "café,paper\n"
+  listed = """
+    view,form,count,expected,residual,verdict
+    café,paper,2,2.00,,not_judged
+    not at all,paper,3,3.00,,not_judged
+    ,paper,2,2.00,,not_judged
+
+    """
+  expect_table("-q view -q form\u{200e} --skip-code \u{200f}NA", input, listed)
+}
+
 test "a repeated header is refused, and nothing is written" with scenarios {
   plain = "language,form\nEnglish,paper\nPolish,paper\nlanguage,form\nEnglish,online\n"
   respelled =
