@@ -36,14 +36,20 @@ fn is_white_space(char: Char) -> Bool {
     or char is '\u{2028}' | '\u{2029}' | '\u{202f}' | '\u{205f}' | '\u{3000}'
 }
 
-test "white space becomes a space, two marks are dropped, and every other character stays" {
+fn is_in(ranges: [Int], code: Int) -> Bool {
+  ranges.chunks(2).any(range => range[0] <= code <= range[1])
+}
+
+test "white space becomes a space, some marks are dropped, and every other character stays" {
+  // Unicode's own list of the direction marks, as the first and last of each range.
+  controls = unicode.property_ranges("Bidi_Control") else panic("it's a property")
   plane = each(0..17)
   for code in plane * 0x10000..(plane + 1) * 0x10000 {
     char = Char.of(u32(code)) else continue
     cleaned = normalized("1{char}2")
     if is_white_space(char) {
       expect cleaned == "1 2"
-    } else if char is '\u{200b}' | '\u{feff}' {
+    } else if char is '\u{200b}' | '\u{feff}' or is_in(controls, code) {
       expect cleaned == "12"
     } else {
       expect cleaned == unicode.nfc("1{char}2")
@@ -62,6 +68,9 @@ table Piece | typed: Str | meaning: Str {
   no_break  | "\u{a0}"   | " "
   no_width  | "\u{200b}" | ""
   mark      | "\u{feff}" | ""
+  direction | "\u{200e}" | ""
+  override  | "\u{202e}" | ""
+  isolate   | "\u{2069}" | ""
 }
 
 fn typed(pieces: [Piece]) -> Text { pieces.map(piece => Text(piece.typed)).join("") }

@@ -13,13 +13,14 @@ import svg
 
 NAMES = ["age", "form", "your income", "first language", "region"]
 SKIPS = ["", " ", "NA", " 99", "no answer"]
+MARKS = "\u200b\ufeff\u061c\u200e\u200f\u202a\u202b\u202c\u202d\u202e\u2066\u2067\u2068\u2069"
 SPACES = [" ", "  ", "\t", "\r\n", "\u00a0", "\u3000", " \u200b "]
 
 
 def respelled(rng, text):
     """Returns a text that reads the same, with any white space and perhaps a mark that has no width."""
     at = rng.randint(0, len(text))
-    marked = text[:at] + rng.choice(["", "", "\u200b", "\ufeff"]) + text[at:]
+    marked = text[:at] + rng.choice(["", rng.choice(MARKS)]) + text[at:]
     return marked.replace(" ", rng.choice(SPACES))
 
 
