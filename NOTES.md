@@ -24,6 +24,7 @@ None.
 16. An answer that at least `--merge-under` responses gave keeps its name and its responses.
 17. A candidate is judged if at most a fifth of all its combinations expect too few, whatever those without a
     skip expect.
+18. Answers that differ only in direction marks are one category, and no response is lost by that.
 
 ## Other rules
 - A surprise is a Pearson residual of 2 or more either way, with a darker shade from 4. Nothing corrects

@@ -123,7 +123,8 @@ seldom does, `(rare)` may look just as expected. And a surprise in `(rare)` need
 Answers, skip codes, and column names in the header and in options are all cleaned by one rule. The picture
 and `--table` show the cleaned text, and a cell with nothing left is a skip.
 
-1. Each zero-width space (U+200B) and byte order mark (U+FEFF) is dropped.
+1. Each zero-width space (U+200B), byte order mark (U+FEFF) and direction mark is dropped. The direction marks
+   are U+061C, U+200E, U+200F, U+202A to U+202E, and U+2066 to U+2069.
 2. Each run of Unicode white space, which includes tabs, line breaks and no-break spaces, becomes one plain
    space.
 3. The text is trimmed, and its accents are composed (NFC).
@@ -216,7 +217,7 @@ thousandth of a response.
 - **Merging:** a script recodes random surveys by a plain model, and checks that `--merge-under` gives the same
   table, report, tiles and labels as those do, and the heading's lines.
 - **Cleaning:** every Unicode character is tried between two others, and generated answers have to be
-  counted by their words, however they're spaced.
+  counted by their words, however they're spaced and whatever direction marks they have.
 - **The picture:** a script reads the SVG back. Each tile's area is its count on one scale, no tile covers
   another, and each has its own color and printed count. Each label stands by the tiles that have its
   answer, the outline is on the surprise that the heading names, and the legend's colors match its words.

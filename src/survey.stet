@@ -33,8 +33,19 @@ pub SurveyError is Shown {
 pub fn normalized(text: Str) -> Text {
   trimmed = unicode.trim(text)
   if is_plainly_spaced(trimmed) { return composed(trimmed) }
-  visible = trimmed.replace("\u{200b}", "").replace("\u{feff}", "")
+  var visible = ""
+  for char in trimmed.chars {
+    if not is_dropped(char) { visible.push_char(char) }
+  }
+
   composed(unicode.words(visible).join(" "))
+}
+
+// A zero-width space, a byte order mark, or a mark that sets the direction of text.
+fn is_dropped(char: Char) -> Bool {
+  char is '\u{200b}' | '\u{feff}'
+    or char is '\u{61c}' | '\u{200e}' | '\u{200f}'
+    or char is '\u{202a}'..='\u{202e}' | '\u{2066}'..='\u{2069}'
 }
 
 // Whether a trimmed text has no mark to drop, and no white space but single spaces. Nearly every
@@ -42,7 +53,7 @@ pub fn normalized(text: Str) -> Text {
 fn is_plainly_spaced(text: Str) -> Bool {
   var previous: Char = ' '
   for char in text.chars {
-    if char is '\u{200b}' | '\u{feff}' { return false }
+    if is_dropped(char) { return false }
     if char.is_space() and (char != ' ' or previous == ' ') { return false }
     previous = char
   }
