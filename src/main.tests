@@ -482,6 +482,25 @@ test "4 responses are worth a look against 0.25 expected, and not against 0.26" 
   })
 }
 
+const arabic = "\u{627}\u{644}\u{639}\u{631}\u{628}\u{64a}\u{629}"
+
+test "an Arabic answer is isolated in the picture, and left alone in the report" with scenarios {
+  input = survey_of("1. Language,2. Age", [("English,65+", 60), ("{arabic},18-24", 40)])
+  options = "-q '1. Language' -q '2. Age'"
+  report = """
+    Found: 1. Language,2. Age (gain 134.60, df 1, p < 0.0001)
+      1. Language: {arabic}, 2. Age: 18-24 — 40 responses, 16.00 expected
+
+    """
+  expect_report(options, input, report)
+  with_tool(() => {
+    drawn = run_command(options, input: input).stdout
+    place = "1. Language: \u{2067}{arabic}\u{2069}, 2. Age: 18-24"
+    expect findings(drawn)[0] == "Strongest surprise, outlined — {place}"
+    expect drawn.contains("<title>{place}\n")
+  })
+}
+
 test "more than a million tiles are refused, and nothing is written" with scenarios {
   var input = "wave,region,postcode,job,age,size\n"
   for n in 0..10 { input.add("{n},{n},{n},{n},{n},{n}\n") }
