@@ -25,6 +25,7 @@ None.
 17. A candidate is judged if at most a fifth of all its combinations expect too few, whatever those without a
     skip expect.
 18. Answers that differ only in direction marks are one category, and no response is lost by that.
+19. In the picture, no answer or name changes the order in which the text around it reads.
 
 ## Other rules
 - A surprise is a Pearson residual of 2 or more either way, with a darker shade from 4. Nothing corrects
@@ -75,4 +76,8 @@ None.
 - The first split is across and is labeled on top. The next are labeled left, bottom, right, and so on.
 - The picture grows with the number of tiles. A label is cut at 36 columns and a question's name at 64, but
   a tooltip never is. If that would make two alike, they lose their middles instead, or else stay whole.
+- A line of the heading may break inside a name or an answer, whichever way it reads. One with no letter reads
+  from left to right, unless it has a right-to-left sign such as the Arabic question mark.
+- By rule 19, Arabic digits count as right-to-left text, since two such numbers would trade places. Persian
+  digits don't.
 - In `--table` a skip is a blank cell, and an answer that a spreadsheet could run as a formula gets a `'`.

@@ -132,6 +132,14 @@ and `--table` show the cleaned text, and a cell with nothing left is a skip.
 Every other character stays, since joiners such as U+200C are part of Persian spelling. So other invisible
 characters still keep answers apart, and so does case.
 
+## Right-to-left text
+In the picture's heading and tooltips, names and answers stand from left to right in the order written. Each
+stays in one piece and reads in its own direction, which is that of its first letter. That also holds for a
+label that's cut, and for each line's part of a name or an answer that wraps.
+
+For this, one that has right-to-left text or Arabic digits (`٠` to `٩`) stands between two invisible isolate
+marks. Other text gets none, and nor do `--table` and the report.
+
 ## The order of the answers
 The picture and `--table` put answers in the same order. They're compared from left to right, as numbers
 and the text between them. A number comes before text, case is ignored, and the skip is last.
@@ -223,6 +231,8 @@ thousandth of a response.
   answer, the outline is on the surprise that the heading names, and the legend's colors match its words.
   The heading names the same tile as worth a look as a model does. Cutting long names never makes two labels
   the same. How wide the text is depends on the viewer's font, and is only roughly checked.
+- **Right-to-left text:** a script draws surveys in mixed scripts, and orders each line, tooltip and label by a
+  plain version of Unicode's bidirectional algorithm. It also checks which characters get isolate marks.
 - **The order of the answers:** against the exact values of generated numbers. A script also compares the
   table and the picture with a model of the rule, and checks each answer's spelling and count.
 - **The splitting order:** which surprise is strongest, and that no other order of up to five questions

@@ -1,6 +1,7 @@
 // Finds room for text. The viewer chooses the font, so a width is a generous estimate.
 import unicode
 import unicode/wrapping
+import ./direction
 
 pub const bold_widening = 1.08
 
@@ -31,11 +32,11 @@ pub fn wrapped(text: Str, font_size: F64, width: F64) -> List<Text> {
     lines.push(line)
   }
 
-  lines
+  direction.carried_over(lines)
 }
 
 // Cuts each name to `columns`, but never so that it could be taken for another. A name loses its
-// end if that's safe, or else its middle, or else nothing.
+// end if that's safe, or else its middle, or else nothing. It keeps its direction either way.
 pub fn shortened(names: [Text], columns: Int) -> List<Text> {
   cuts = names.map(name => cuts_of(name, columns))
   var uses = Map<Text, Int>()
@@ -43,7 +44,10 @@ pub fn shortened(names: [Text], columns: Int) -> List<Text> {
     for cut in choices { uses.increment(cut) }
   }
 
-  List.filled_by(names.size, at => cuts[at].first_where(cut => uses[cut] == 1) else names[at])
+  List.filled_by(names.size, at => {
+    shown = cuts[at].first_where(cut => uses[cut] == 1) else names[at]
+    direction.isolated_part(shown, names[at])
+  })
 }
 
 fn cuts_of(name: Str, columns: Int) -> List<Text> {

@@ -40,7 +40,7 @@ fn example(crosstab: Crosstab, trial: Trial) -> Text {
   combination = surprise.largest_residual(trial.combinations)
     else panic("some of a finding's combinations are judged")
   cell = crosstab.grid.first_cell_with(trial.questions, combination)
-  place = wording.combination(crosstab, trial.questions, cell)
+  place = wording.plain_combination(crosstab, trial.questions, cell)
   "{without_controls(place)} — {wording.counts(trial.combinations[combination])}"
 }
 

@@ -2,6 +2,7 @@
 import ./analysis { Analysis }
 import ./answer { Answer, rare_name }
 import ./crosstab { Crosstab }
+import ./direction { isolated }
 import ./surprise { MinExpected, Tile, Verdict, mild_residual, residual_text, strong_residual }
 
 pub const footnote = """
@@ -23,10 +24,19 @@ expect answer_name(:given("(skipped)")) != answer_name(:skipped)
 
 // Names a combination, as in "form: paper, income: (skipped)".
 pub fn combination(crosstab: Crosstab, order: [Int], cell: Int) -> Text {
+  combination_with(crosstab, order, cell, text => isolated(text))
+}
+
+// The same with no direction marks, for the report.
+pub fn plain_combination(crosstab: Crosstab, order: [Int], cell: Int) -> Text {
+  combination_with(crosstab, order, cell, text => text)
+}
+
+fn combination_with(crosstab: Crosstab, order: [Int], cell: Int, show: fn(Str) -> Text) -> Text {
   order
     .map(question => {
       name = crosstab.questions[question].name
-      "{name}: {answer_name(crosstab.answer(cell, question))}"
+      "{show(name)}: {show(answer_name(crosstab.answer(cell, question)))}"
     })
     .join(", ")
 }
@@ -64,7 +74,7 @@ pub fn merges(crosstab: Crosstab) -> List<Text> {
   for question in crosstab.questions {
     for answer in question.answers {
       :rare(held) = answer else continue
-      lines.push("{question.name}: {rare_name} holds {held.with_commas()} answers")
+      lines.push("{isolated(question.name)}: {rare_name} holds {held.with_commas()} answers")
     }
   }
 
@@ -105,7 +115,7 @@ pub fn meaning(verdict: Verdict, min_expected: MinExpected) -> Text {
 fn question_list(analysis: Analysis, questions: [Int]) -> Text {
   require questions.size >= 2
 
-  var names = questions.map(question => analysis.crosstab.questions[question].name)
+  var names = questions.map(question => isolated(analysis.crosstab.questions[question].name))
   last = names.remove(names.size - 1)
   "{names.join(", ")} and {last}"
 }

@@ -9,6 +9,8 @@ import re
 import subprocess
 import xml.etree.ElementTree as xml
 
+import bidi
+
 NUMBER = re.compile(r"((?:\A[-−+])?[0-9]+(?:,[0-9]{3}(?![0-9]))*(?:\.[0-9]+)?)")
 
 
@@ -40,7 +42,7 @@ def drawn(counts, questions, axis):
     """Returns each tile's answer and count, in the order that they stand along the axis."""
     tiles = []
     for title, mark, *_ in xml.fromstring(run(counts, questions)).find(".//*[@id='tiles']"):
-        names, numbers, _ = title.text.split("\n")
+        names, numbers, _ = bidi.without_marks(title.text).split("\n")
         answer = dict(part.split(": ") for part in names.split(", "))["a"]
         tiles.append((float(mark.get(axis)), answer.replace("(skipped)", ""), int(numbers.split()[0])))
     return [(answer, count) for _, answer, count in sorted(tiles)]
