@@ -296,6 +296,42 @@ test "numbers are compared exactly, however long they are" with scenarios {
   expect_table("-q code -q form", input, listed)
 }
 
+test "accents are ignored in the order, and answers that then tie stay apart" with scenarios {
+  input = """
+    place,form
+    Zoo,paper
+    École,paper
+    English,paper
+    Árabe,paper
+    ecole,paper
+    Łódź,paper
+    Ecole,paper
+    étage 10,paper
+    etage 9,paper
+    étage 2,paper
+    ,paper
+    Bar,paper
+
+    """
+  listed = """
+    place,form,count,expected,residual,verdict
+    Árabe,paper,1,1.00,,not_judged
+    Bar,paper,1,1.00,,not_judged
+    Ecole,paper,1,1.00,,not_judged
+    ecole,paper,1,1.00,,not_judged
+    École,paper,1,1.00,,not_judged
+    English,paper,1,1.00,,not_judged
+    étage 2,paper,1,1.00,,not_judged
+    etage 9,paper,1,1.00,,not_judged
+    étage 10,paper,1,1.00,,not_judged
+    Zoo,paper,1,1.00,,not_judged
+    Łódź,paper,1,1.00,,not_judged
+    ,paper,1,1.00,,not_judged
+
+    """
+  expect_table("-q place -q form", input, listed)
+}
+
 test "answers that differ only in their white space are one category" with scenarios {
   input = "view,form\n"
     + "Strongly agree,online\n".repeat(5)
