@@ -7,6 +7,7 @@ import os
 import random
 import re
 import subprocess
+import unicodedata
 import xml.etree.ElementTree as xml
 
 import bidi
@@ -14,13 +15,17 @@ import bidi
 NUMBER = re.compile(r"((?:\A[-−+])?[0-9]+(?:,[0-9]{3}(?![0-9]))*(?:\.[0-9]+)?)")
 
 
+def without_accents(text):
+    return unicodedata.normalize("NFC", re.sub("[\u0300-\u036f]", "", unicodedata.normalize("NFD", text)))
+
+
 def model_key(answer):
     pieces = []
     for at, piece in enumerate(NUMBER.split(answer)):
         if at % 2 == 1:
             pieces.append((0, fractions.Fraction(piece.replace(",", "").replace("−", "-"))))
-        elif piece:
-            pieces.append((1, piece.lower()))
+        elif without_accents(piece):
+            pieces.append((1, without_accents(piece).lower()))
     return (answer == "", pieces, answer)
 
 
@@ -67,3 +72,7 @@ PARTS = ["0", "1", "9", "050", ",", ".", "-", "−", "+", "é", "É"]
 check("".join(parts) for size in range(5) for parts in itertools.product(PARTS, repeat=size))
 MORE_PARTS = PARTS + [",000", ",999", "00", "9" * 20, "$", "٣"]
 check("".join(rng.choices(MORE_PARTS, k=rng.randint(5, 9))) for _ in range(10_000))
+
+# Letters with accents, with other marks and with none, and accents that stand alone or on a digit.
+LETTERS = "aeEéÉệiİŁØzйиέか\u304c山한1\u0300\u036f\u0483"
+check(unicodedata.normalize("NFC", "".join(parts)) for size in range(4) for parts in itertools.product(LETTERS, repeat=size))
