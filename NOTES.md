@@ -76,6 +76,7 @@ None.
 - The first split is across and is labeled on top. The next are labeled left, bottom, right, and so on.
 - The picture grows with the number of tiles. A label is cut at 36 columns and a question's name at 64, but
   a tooltip never is. If that would make two alike, they lose their middles instead, or else stay whole.
+- An answer's numbers are read before its accents are dropped, so an accent between two digits parts two numbers.
 - A line of the heading may break inside a name or an answer, whichever way it reads. One with no letter reads
   from left to right, unless it has a right-to-left sign such as the Arabic question mark.
 - By rule 19, Arabic digits count as right-to-left text, since two such numbers would trade places. Persian

@@ -142,7 +142,7 @@ marks. Other text gets none, and nor do `--table` and the report.
 
 ## The order of the answers
 The picture and `--table` put answers in the same order. They're compared from left to right, as numbers
-and the text between them. A number comes before text, case is ignored, and the skip is last.
+and the text between them. A number comes before text, case and accents are ignored, and the skip is last.
 
 - A number is a run of the digits 0 to 9, continued by each comma that has exactly three digits after it.
   It may end with a point and more digits.
@@ -150,6 +150,9 @@ and the text between them. A number comes before text, case is ignored, and the 
   as in `18-24` or `-$5`, it's text.
 - Numbers compare by their exact value, however long they are. Answers that tie, such as `01`, `1` and
   `1.0`, stay separate categories, in the order of their characters' codes.
+- An accent is a mark from U+0300 to U+036F, once the text is decomposed (NFD). So `École` stands among the E's.
+  It ties with `Ecole`, and both keep their spelling. This is no one language's alphabet, so `Ł` and `Ø` still
+  stand after `Z`.
 
 An answer can't tell us whether `1.000` means one or a thousand, and this rule reads it as one. So other
 ways to write numbers, such as decimal commas (`0,25`) or no digit before the point (`.5`), may be out

@@ -10,8 +10,9 @@ pub const rare_name = "(rare)"
 const any_digit = ascii_set("0123456789")
 const zero_or_comma = ascii_set("0,")
 
-// Orders answers for reading: "5-9" comes before "10-14", and case is ignored. Answers that tie,
-// such as "01" and "1", go by their characters' codes. Then come the merged answers, and a skip.
+// Orders answers for reading: "5-9" comes before "10-14", and case and accents are ignored. Answers
+// that tie, such as "01" and "1", go by their characters' codes. Then come the merged answers, and
+// a skip.
 pub fn in_reading_order(answers: [Answer]) -> List<Answer> {
   // No answer is merged with another, respelled or lost.
   claim is_permutation(result, answers)
@@ -34,12 +35,24 @@ fn reading_key(text: Str) -> List<(Int, Text)> {
       rest = after
     } else {
       (words, after) = unicode.split_prefix_where(rest, char => not char.is_digit())
-      key.push((Int.max_value(), unicode.lower(words)))
+      letters = unicode.lower(without_accents(words))
+      if not letters.is_empty() { key.push((Int.max_value(), letters)) }
       rest = after
     }
   }
 
   key
+}
+
+// What's left is composed again, so that Korean and other text with no accent keeps its place.
+fn without_accents(text: Str) -> Text {
+  if text.is_ascii() { return text }
+  var kept = ""
+  for char in unicode.nfd(text).chars {
+    if char is not '\u{300}'..='\u{36f}' { kept.push_char(char) }
+  }
+
+  unicode.nfc(kept)
 }
 
 // Returns whether an answer starts with a negative number, and the answer without a number's sign.
