@@ -69,6 +69,13 @@ test "the picture says what it assumed, and what it found" with scenarios {
   })
 }
 
+test "the footnote doesn't put a limit on what chance can shade" with scenarios {
+  with_tool(() => {
+    expect run_command("in.csv -q form -q income").stdout
+      .contains(" Chance alone can lightly shade about one tile in twenty.<")
+  })
+}
+
 test "of equally strong surprises, the first in the table is outlined" with scenarios {
   // 0 where 5⅓ are expected, and 20 where 12 are, both have a residual of exactly 4 ÷ √3.
   input = "a,b\n"
