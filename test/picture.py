@@ -6,6 +6,7 @@ import itertools
 import math
 import os
 import random
+import re
 import subprocess
 
 import model
@@ -232,6 +233,17 @@ def check_long_names(rng):
     assert len(left.heading.text) * float(left.heading.attributes["font-size"]) / 2 <= end - start, left.heading
 
 
+def check_footnote(rng, expected):
+    """What the footnote says of chance is true of two shuffled questions, with 100 answers each."""
+    answers = list(range(100)) * 100 * expected
+    picture = draw(["a", "b"], list(zip(answers, rng.sample(answers, len(answers)))), [])
+    light = [SHADES["more"].words, SHADES["fewer"].words]
+    share = sum(tile.verdict in light for tile in picture.tiles) / len(picture.tiles)
+    promise = re.search("shade (.*) one tile in twenty", picture.footnote)[1]
+    low, high = {"up to": (0, 0.05), "about": (0.035, 0.065)}[promise]
+    assert low <= share <= high, (promise, expected, share)
+
+
 def random_rows(rng, question_count, row_count):
     choices = [answer.replace("(skipped)", "") for answer in CHOICES]
     sizes = [rng.randint(1, 4) for _ in range(question_count)]
@@ -280,6 +292,9 @@ for name, ems in [("どのような方法で回答しましたか" * 5, 1), ("ho
     for line in picture.heading_lines:
         width = sum(letter in name for letter in line.text) * ems * float(line.attributes["font-size"])
         assert line.start[0] + width <= picture.page.end[0], line
+
+for expected in [5, 9, 16, 50]:
+    check_footnote(rng, expected)
 
 # A character that XML forbids mustn't spoil the whole picture.
 draw(["a", "b"], [("bell\x07", "\uffff"), ("x", "y")], [])

@@ -89,6 +89,7 @@ class Picture:
         self.legend = [
             (swatch, words) for swatch, words in zip(legend.children, legend.children[1:]) if swatch.tag != "text"
         ]
+        self.footnote = legend.children[-1].text
         self.bands = [
             Band(heading, [label_of(path, text) for path, text in pairs(labels.children)])
             for labels, heading in pairs(parts["axes"].children)
