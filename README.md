@@ -233,7 +233,8 @@ thousandth of a response.
   another, and each has its own color and printed count. Each label stands by the tiles that have its
   answer, the outline is on the surprise that the heading names, and the legend's colors match its words.
   The heading names the same tile as worth a look as a model does. Cutting long names never makes two labels
-  the same. How wide the text is depends on the viewer's font, and is only roughly checked.
+  the same. How wide the text is depends on the viewer's font, and is only roughly checked. What the footnote
+  says of chance is compared with shuffled surveys.
 - **Right-to-left text:** a script draws surveys in mixed scripts, and orders each line, tooltip and label by a
   plain version of Unicode's bidirectional algorithm. It also checks which characters get isolate marks.
 - **The order of the answers:** against the exact values of generated numbers. A script also compares the

@@ -6,7 +6,7 @@ import ./direction { isolated }
 import ./surprise { MinExpected, Tile, Verdict, mild_residual, residual_text, strong_residual }
 
 pub const footnote = """
-  A tile's area is its count. A residual is (count − expected) ÷ √expected. Chance alone can lightly shade up to one tile in twenty.
+  A tile's area is its count. A residual is (count − expected) ÷ √expected. Chance alone can lightly shade about one tile in twenty.
   """
 
 const skipped_name = "(skipped)"
