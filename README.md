@@ -69,7 +69,7 @@ It prints:
       language: Spanish, income: (skipped) — 65 responses, 46.22 expected
     Found: language,form,income (gain 7.61, df 2, p = 0.0223)
       language: Spanish, form: online, income: (skipped) — 11 responses, 17.39 expected
-    Too few to judge: language,age,income
+    Not found: language,age,income (gain 3.54, df 6, p = 0.7382)
 
 Each finding is written as `--accept` takes it. Under it is its combination with the largest residual, of
 those that expect at least the minimum. Then comes each candidate of the last round, as `Not found` or

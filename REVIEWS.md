@@ -99,3 +99,7 @@ These follow on from the eight above, which are still open.
     README.md warns of slow fits only for a search. Should it say so for the picture and the table too?
 
 tiles.csv is still committed.
+
+## Settled since
+The second review's bug is fixed, and so are cases 3, 7 and 12. The other cases keep their behavior, as the owner
+decided in that ticket.
