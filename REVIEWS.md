@@ -102,4 +102,4 @@ tiles.csv is still committed.
 
 ## Settled since
 The second review's bug is fixed, and so are cases 3, 7 and 12. The other cases keep their behavior, as the owner
-decided in that ticket.
+decided. tiles.csv is removed.
