@@ -27,7 +27,7 @@ pub fn Axes.room_on(self, side: Side) -> F64 { @room[Int(side)] }
 
 // Where a side has several bands, the later split is nearer to the tiles.
 pub fn draw(layout: Layout, questions: [Question]) -> Axes {
-  headings = shortened(questions.map(question => question.name), longest_heading)
+  headings = shortened(questions.map(question => question.column.name), longest_heading)
   var parts = List<Html>(), room = [0.0; 4]
   for split in reverse layout.splits {
     band = Band { side: split.side, layout, offset: room[Int(split.side)] }

@@ -3,26 +3,27 @@ part proofs/crosstab
 
 import system
 import ./answer { Answer, in_reading_order }
+import ./column { Column }
 import ./grid { AnswerCount, Grid, cells_differ }
 
 // Collects responses, before it's known which answers there are.
 pub type Tally {
-  pub readonly names: List<Text>,
+  pub readonly columns: List<Column>,
   pub readonly counts: Map<List<Answer>, Size> = Map(),
   pub readonly responses: Size = 0,
 }
   claim @counts.values().sum() == @responses
-  claim every response, _ in @counts { response.size == @names.size }
+  claim every response, _ in @counts { response.size == @columns.size }
 
-pub fn Tally.new(names: [Text]) -> Tally {
-  claim result.names == names and result.responses == 0 and result.counts.is_empty()
+pub fn Tally.new(columns: [Column]) -> Tally {
+  claim result.columns == columns and result.responses == 0 and result.counts.is_empty()
 
-  Tally { names }
+  Tally { columns }
 }
 
 // Counts a response, which has an answer for each question, or several that are alike.
 pub fn Tally.add(edit self, take response: List<Answer>, count: Size = 1) {
-  require response.size == @names.size
+  require response.size == @columns.size
 
   // Each is counted once, under exactly the answers that it has, skips included.
   claim @responses == old @responses + count
@@ -35,7 +36,7 @@ pub fn Tally.add(edit self, take response: List<Answer>, count: Size = 1) {
   @responses += count
 }
 
-pub data Question { name: Text, answers: List<Answer> }
+pub data Question { column: Column, answers: List<Answer> }
 
 pub type Crosstab {
   pub readonly questions: List<Question>,
@@ -97,7 +98,7 @@ pub fn Crosstab.of(tally: Tally, tile_limit: TileLimit = max_tiles) -> Crosstab 
   claim if succeeds { result.counts.size <= tile_limit }
   claim if succeeds { result.responses == tally.responses }
   claim if succeeds {
-    result.questions.map(question => question.name) == tally.names
+    result.questions.map(question => question.column) == tally.columns
   }
 
   // A question's categories are answers that someone gave, or a skip if someone skipped it.
@@ -125,7 +126,7 @@ pub fn Crosstab.of(tally: Tally, tile_limit: TileLimit = max_tiles) -> Crosstab 
   }
 
   if tally.responses == 0 { fail CrosstabError.no_responses }
-  questions = List.filled_by(tally.names.size, at => question_at(tally, at))
+  questions = List.filled_by(tally.columns.size, at => question_at(tally, at))
   grid = grid_for(questions, tile_limit)
   positions = questions.map(question => positions_of(question.answers))
   prove is_grid_for(grid, questions)
@@ -180,17 +181,17 @@ pub fn Crosstab.answer(self, cell: Int, question: Int) -> read Answer {
 }
 
 fn question_at(tally: Tally, at: Int) -> Question {
-  proved require 0 <= at < tally.names.size
+  proved require 0 <= at < tally.columns.size
 
   // It lists only answers that occur, and none twice.
-  claim result.name == tally.names[at] and result.answers.all_distinct(answer => answer)
+  claim result.column == tally.columns[at] and result.answers.all_distinct(answer => answer)
   claim every answer in result.answers {
     any response, _ in tally.counts { response[at] == answer }
   }
 
   var seen = Set<Answer>()
   for response, _ in tally.counts { seen.add(response[at]) }
-  Question { name: tally.names[at], answers: in_reading_order(seen.keys()) }
+  Question { column: tally.columns[at], answers: in_reading_order(seen.keys()) }
 }
 
 fn grid_for(questions: [Question], tile_limit: TileLimit) -> Grid {
@@ -198,7 +199,7 @@ fn grid_for(questions: [Question], tile_limit: TileLimit) -> Grid {
   if Grid.of(sizes) is some(grid) and grid.cell_count <= tile_limit { return grid }
   largest = questions.max_by(question => question.answers.size)
     else panic("with no questions there's just one cell")
-  fail CrosstabError.too_many_tiles(tile_limit, largest.name, largest.answers.size)
+  fail CrosstabError.too_many_tiles(tile_limit, largest.column.name, largest.answers.size)
 }
 
 fn positions_of(answers: [Answer]) -> Map<Answer, Int> {

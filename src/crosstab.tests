@@ -1,3 +1,5 @@
+import ./helpers { empty_tally }
+
 // With so few answers, generated responses often have the same ones.
 type Choice = yes | says_skipped | skips
 
@@ -9,7 +11,7 @@ table answer_for(choice: Choice) -> Answer {
 
 test "each cell counts the responses that have its answers" (rows: List<[Choice; 3]>) {
   responses = rows.map(row => row.map(choice => answer_for(choice)))
-  var tally = Tally(["a", "b", "c"])
+  var tally = empty_tally(["a", "b", "c"])
   for response in responses { tally.add(response) }
   if responses.is_empty() {
     expect Crosstab.of(tally) fails :no_responses
@@ -25,7 +27,7 @@ test "each cell counts the responses that have its answers" (rows: List<[Choice;
 }
 
 test "a skip is the last category, and only of a question that someone skipped" {
-  var tally = Tally(["income", "form"])
+  var tally = empty_tally(["income", "form"])
   tally.add([:skipped, :given("paper")])
   tally.add([:given("skipped"), :given("online")])
   tally.add([:skipped, :given("paper")])
@@ -36,7 +38,7 @@ test "a skip is the last category, and only of a question that someone skipped" 
 }
 
 test "combinations that no list could hold are refused" {
-  var tally = Tally(List.filled_by(64, at => "q{at}"))
+  var tally = empty_tally(List.filled_by(64, at => "q{at}"))
   tally.add(List.filled(64, Answer.skipped))
   tally.add(List.filled(64, Answer.given("yes")))
   expect Crosstab.of(tally) fails CrosstabError.too_many_tiles(1_000_000, "q0", 2)
@@ -44,7 +46,7 @@ test "combinations that no list could hold are refused" {
 
 // Returns a tally whose questions have these numbers of categories. One of each is the skip.
 fn tally_with(sizes: [Int]) -> Tally {
-  var tally = Tally(List.filled_by(sizes.size, at => "q{at}"))
+  var tally = empty_tally(List.filled_by(sizes.size, at => "q{at}"))
   for row in 0..(sizes.max() else 1) {
     tally.add(sizes.map(size => if row < size - 1 { Answer.given("{row}") } else { :skipped }))
   }

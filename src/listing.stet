@@ -9,9 +9,8 @@ import ./surprise { residual_text }
 pub fn as_csv(analysis: Analysis) -> Text {
   crosstab = analysis.crosstab
   var out = csv.Writer.for_people(',', line_ending: :lf)
-  out.write_row(
-    crosstab.questions.map(question => question.name) + ["count", "expected", "residual", "verdict"]
-  )
+  names = crosstab.questions.map(question => question.column.name)
+  out.write_row(names + ["count", "expected", "residual", "verdict"])
   for cell, tile in analysis.tiles {
     for question in 0..crosstab.questions.size {
       out.write_cell(match crosstab.answer(cell, question) {

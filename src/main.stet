@@ -2,6 +2,7 @@
 import cli
 import io
 import ./analysis { Analysis }
+import ./column { Column }
 import ./crosstab { Crosstab }
 import ./fit { Relationship }
 import ./listing
@@ -10,7 +11,7 @@ import ./options { Options, UsageError }
 import ./picture
 import ./report
 import ./search { Search }
-import ./survey { Column }
+import ./survey
 
 type NotUtf8 {}
 
@@ -37,7 +38,7 @@ fn output_for(
   take accepted: List<Relationship>,
 ) -> Text {
   if options.searches() {
-    outcome = Search(crosstab, accepted, options.min_expected, options.whether())
+    outcome = Search(crosstab, accepted, options.min_expected)
     if options.find { return report.as_text(crosstab, outcome) }
     accepted = search.with_found(accepted, outcome.found)
   }

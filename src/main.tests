@@ -727,6 +727,26 @@ test "a rare answer, or a rare skip under --whether, is still too few to judge" 
   expect_report("-q language -q form -w income", input, report)
 }
 
+test "skips are left out for --question and not for --whether, whichever is named first"
+    with scenarios {
+  input = survey_of("income,region,form", [
+    ("x,north,paper", 40),
+    ("x,north,online", 20),
+    ("x,south,paper", 20),
+    ("x,south,online", 40),
+    (",north,paper", 4),
+    ("x,,online", 4),
+  ])
+  report = """
+    Found: region,form (gain 21.56, df 2, p < 0.0001)
+      region: north, form: online — 20 responses, 32.00 expected
+    Too few to judge: income,region
+    Too few to judge: income,form
+
+    """
+  expect_report("-w income -q region -q form", input, report)
+}
+
 test "a candidate is judged if it only has enough with its skips" with scenarios {
   input = survey_of("job,town", [
     ("nurse,Leeds", 200),

@@ -15,12 +15,12 @@ pub NameTaken is Shown {
 pub fn merged(tally: Tally, min_count: Int) -> Tally {
   // No response is lost.
   claim if succeeds {
-    result.names == tally.names and result.responses == tally.responses
+    result.columns == tally.columns and result.responses == tally.responses
   }
 
   // An answer that enough people gave keeps its name and its responses.
   claim if succeeds {
-    every question in 0..tally.names.size {
+    every question in 0..tally.columns.size {
       every text: Text {
         times = times_given(tally, question, :given(text))
         if times >= min_count { times_given(result, question, :given(text)) == times }
@@ -30,22 +30,22 @@ pub fn merged(tally: Tally, min_count: Int) -> Tally {
 
   // So does a skip, however few skipped.
   claim if succeeds {
-    every question in 0..tally.names.size {
+    every question in 0..tally.columns.size {
       times_given(result, question, :skipped) == times_given(tally, question, :skipped)
     }
   }
 
   recounted(
     tally,
-    List.filled_by(tally.names.size, question => answers_to_merge(tally, question, min_count)),
+    List.filled_by(tally.columns.size, question => answers_to_merge(tally, question, min_count)),
   )
 }
 
 // `merges` has the answers to merge in each question.
 fn recounted(tally: Tally, merges: [Set<Answer>]) -> Tally {
-  proved require merges.size == tally.names.size
+  proved require merges.size == tally.columns.size
 
-  claim result.names == tally.names and result.responses == tally.responses
+  claim result.columns == tally.columns and result.responses == tally.responses
 
   // A response's answers stay together, and it's counted under what they've become.
   claim every target: List<Answer> {
@@ -61,9 +61,9 @@ fn recounted(tally: Tally, merges: [Set<Answer>]) -> Tally {
     }
   }
 
-  var recount = Tally(tally.names)
+  var recount = Tally(tally.columns)
   for response, count in tally.counts {
-    invariant recount.names == tally.names
+    invariant recount.columns == tally.columns
     invariant recount.responses + _rest.entry_list().sum(entry => entry.value) == tally.responses
     invariant every target: List<Answer> {
       (recount.counts.get(target) else 0) + times_recoded(_rest.entry_list(), merges, target)
@@ -97,7 +97,7 @@ fn recoded(response: [Answer], merges: [Set<Answer>]) -> List<Answer> {
 
 // A skip isn't an answer that someone gave, so it's never one of these.
 fn answers_to_merge(tally: Tally, question: Int, min_count: Int) -> Set<Answer> {
-  proved require 0 <= question < tally.names.size
+  proved require 0 <= question < tally.columns.size
 
   // It fails just when there's something to merge, and an answer that reads (rare) is kept.
   claim fails
@@ -133,14 +133,14 @@ fn answers_to_merge(tally: Tally, question: Int, min_count: Int) -> Set<Answer> 
   if rare.size < 2 { return Set() }
   lookalike = Answer.given(rare_name)
   if totals.has(lookalike) and not rare.has(lookalike) {
-    fail NameTaken { question: tally.names[question] }
+    fail NameTaken { question: tally.columns[question].name }
   }
 
   rare
 }
 
 fn totals_for(tally: Tally, question: Int) -> Map<Answer, Int> {
-  proved require 0 <= question < tally.names.size
+  proved require 0 <= question < tally.columns.size
 
   claim every answer: Answer {
     (result.get(answer) else 0) == times_given(tally, question, answer)

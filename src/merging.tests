@@ -1,5 +1,7 @@
+import ./helpers { empty_tally }
+
 fn tally_of(responses: [List<Answer>]) -> Tally {
-  var tally = Tally(["a", "b"])
+  var tally = empty_tally(["a", "b"])
   for response in responses { tally.add(response) }
   tally
 }

@@ -1,10 +1,11 @@
 // The command line.
 import cli
 import csv
+import ./column { Column }
 import ./crosstab { TileLimit }
 import ./fit { Relationship }
 import ./surprise { MinExpected }
-import ./survey { Column, normalized }
+import ./survey { normalized }
 
 const max_search_questions = 6
 const max_search_tiles = 100_000
@@ -12,7 +13,7 @@ const max_search_tiles = 100_000
 // Draws a mosaic plot of survey responses, and shades the combinations of answers that occur more
 // or less often than expected.
 pub data Options {
-  questions: List<Split>,
+  questions: List<QuestionOption>,
   file: cli.File?,  // CSV with a header and a row for each response, or else standard input
   accepted: List<Text>,  // questions that are known to depend on each other
   skip_codes: List<Text>,  // an answer, such as NA, that counts as skipped, as a blank one does
@@ -53,11 +54,12 @@ pub MergeCount is FromText {
   }
 }
 
-pub type Split =
+// These share a type so that their order is kept. The rest of the program gets them as Columns.
+pub type QuestionOption =
   | question(Text)  // split by this column's answers
   | whether(Text)   // split by whether this column was answered or skipped
 
-pub Split is cli.Cli {
+pub QuestionOption is cli.Cli {
   question as "-q --question COLUMN", whether as "-w --whether COLUMN"
 }
 
@@ -98,7 +100,7 @@ pub fn Options.tile_limit(self) -> TileLimit {
 
 pub fn Options.columns(self) -> List<Column> {
   if @questions.size < 2 { fail UsageError.too_few_questions }
-  columns = @questions.map(split => match split {
+  columns = @questions.map(option => match option {
     :question(name) => Column { name: normalized(name) }
     :whether(name) => Column { name: normalized(name), only_whether: true }
   })
@@ -110,16 +112,6 @@ pub fn Options.columns(self) -> List<Column> {
   }
 
   columns
-}
-
-// Returns the positions of the questions that --whether names.
-pub fn Options.whether(self) -> List<Int> {
-  var positions = List<Int>()
-  for at, split in @questions {
-    if split is :whether(_) { positions.push(at) }
-  }
-
-  positions
 }
 
 // Each --accept is a row of CSV, so that a name with a comma in it can be quoted.

@@ -23,7 +23,8 @@ pub fn as_text(crosstab: Crosstab, search: Search) -> Text {
 // Names a candidate as --accept takes it, with its numbers if it was judged.
 fn summary(crosstab: Crosstab, trial: Trial) -> Text {
   var row = ""
-  csv.add_exact_row(edit row, trial.questions.map(at => crosstab.questions[at].name), ',', :lf)
+  columns = trial.questions.map(at => crosstab.questions[at].column)
+  csv.add_exact_row(edit row, columns.map(column => column.name), ',', :lf)
   names = row.trim_suffix("\n")
   evidence = trial.evidence else return names
   "{names} (gain {evidence.gain.to_fixed(2)}, df {evidence.df}, {p_text(evidence.p)})"

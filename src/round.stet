@@ -27,13 +27,11 @@ spec fn expect_enough(combinations: [Tile], min_expected: MinExpected) -> Bool {
   5 * combinations.count(each => not (each.expected >= min_expected)) <= combinations.size
 }
 
-// Returns a trial for each candidate, in their order. `whether` has the questions that are only
-// split by whether they were answered.
+// Returns a trial for each candidate, in their order.
 pub fn trials(
   crosstab: Crosstab,
   accepted: [Relationship],
   min_expected: MinExpected,
-  whether: [Int] = [],
 ) -> List<Trial> {
   claim if succeeds {
     every trial in result {
@@ -59,7 +57,7 @@ pub fn trials(
   expected = expected_under(crosstab, accepted)
   candidates.candidates(crosstab.grid, accepted).map(questions => {
     combinations = combinations_of(crosstab, questions, expected, min_expected)
-    unskipped = without_skips(crosstab, questions, combinations, whether)
+    unskipped = without_skips(crosstab, questions, combinations)
     is_too_few = are_too_thin(combinations, min_expected) and are_too_thin(unskipped, min_expected)
     evidence: Evidence? = if is_too_few {
       none
@@ -114,13 +112,8 @@ fn combinations_of(
 }
 
 // A skip under --whether stays, since it's the very thing that's being asked about.
-fn without_skips(
-  crosstab: Crosstab,
-  questions: Relationship,
-  combinations: [Tile],
-  whether: [Int],
-) -> List<Tile> {
-  asked = questions.filter(question => not whether.has(question))
+fn without_skips(crosstab: Crosstab, questions: Relationship, combinations: [Tile]) -> List<Tile> {
+  asked = questions.filter(question => not crosstab.questions[question].column.only_whether)
   var kept = List<Tile>()
   for at, combination in combinations {
     cell = crosstab.grid.first_cell_with(questions, at)

@@ -14,7 +14,6 @@ pub fn Search.new(
   crosstab: Crosstab,
   accepted: [Relationship],
   min_expected: MinExpected,
-  whether: [Int] = [],
 ) -> Search {
   // Nothing that's already accepted, or found before, or too few to judge, is ever found.
   claim if succeeds {
@@ -27,16 +26,16 @@ pub fn Search.new(
 
   // It only ends when nothing passes with everything found accepted.
   claim if succeeds {
-    is_complete(crosstab, with_found(accepted, result.found), min_expected, whether)
+    is_complete(crosstab, with_found(accepted, result.found), min_expected)
   }
 
   claim if succeeds and not result.found.is_empty() {
-    not is_complete(crosstab, with_found(accepted, []), min_expected, whether)
+    not is_complete(crosstab, with_found(accepted, []), min_expected)
   }
 
   var found = List<Trial>()
   loop {
-    trials = round.trials(crosstab, with_found(accepted, found), min_expected, whether)
+    trials = round.trials(crosstab, with_found(accepted, found), min_expected)
     at = round.winner(trials) else return Search { found, last_round: trials }
     found.push(trials[at])
   }
@@ -47,10 +46,8 @@ spec fn is_complete(
   crosstab: Crosstab,
   accepted: [Relationship],
   min_expected: MinExpected,
-  whether: [Int],
 ) -> Bool {
-  round.trials(crosstab, accepted, min_expected, whether) returns trials
-    and round.winner(trials) is none
+  round.trials(crosstab, accepted, min_expected) returns trials and round.winner(trials) is none
 }
 
 // Adds each relationship that was found, in turn, to those that were accepted.
@@ -63,10 +60,9 @@ pub proof fn nothing_is_left(
   crosstab: Crosstab,
   accepted: [Relationship],
   min_expected: MinExpected,
-  whether: [Int],
 ) {
-  claim if Search(crosstab, accepted, min_expected, whether) returns first {
-    if Search(crosstab, with_found(accepted, first.found), min_expected, whether) returns second {
+  claim if Search(crosstab, accepted, min_expected) returns first {
+    if Search(crosstab, with_found(accepted, first.found), min_expected) returns second {
       second.found.is_empty()
     }
   }

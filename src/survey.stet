@@ -2,10 +2,8 @@
 import csv
 import unicode
 import ./answer { Answer }
+import ./column { Column }
 import ./crosstab { Tally }
-
-// A column to count. With `only_whether`, all the answers that were given count as one.
-pub data Column { name: Text, only_whether: Bool = false }
 
 pub type SurveyError =
   | no_header
@@ -76,7 +74,7 @@ pub fn read(text: Str, columns: [Column], skip_codes: [Text]) -> Tally {
   claim if succeeds
       and csv.rows(text, separator_for(text, columns)) returns rows
       and Form(rows[0], columns, skip_codes) returns form {
-    result.names == form.names and is_tally_of(result, form, rows[1..])
+    result.columns == columns and is_tally_of(result, form, rows[1..])
   }
 
   // No row that's counted repeats the header.
@@ -96,7 +94,7 @@ pub fn read(text: Str, columns: [Column], skip_codes: [Text]) -> Tally {
   spec table = cells_in(text, separator)
   prove if csv.rows(text, separator) returns rows { rows[0] == header }
 
-  var tally = Tally(form.names)
+  var tally = Tally(columns)
   while next_row(edit reader, text, separator, form) {
     invariant reader.separator_byte() == separator and not reader.is_exact()
     invariant tally.responses + 1 <= table.size
@@ -168,23 +166,15 @@ spec fn reads_alike(row: [Text], other: [Text]) -> Bool {
 }
 
 // How to read a row, given the header.
-data Form {
-  header: List<Text>,
-  columns: List<Column>,
-  names: List<Text>,
-  places: List<Int>,
-  skip_codes: List<Text>,
-}
+data Form { header: List<Text>, columns: List<Column>, places: List<Int>, skip_codes: List<Text> }
 
 fn Form.new(header_row: [Text], columns: [Column], skip_codes: [Text]) -> Form {
   // Each column is read from below its own name.
   claim if succeeds {
     result.columns == columns
       and result.places.size == columns.size
-      and result.names.size == columns.size
       and every at, place in result.places {
-        result.names[at] == normalized(columns[at].name)
-          and result.names[at] == normalized(header_row[place])
+        normalized(header_row[place]) == normalized(columns[at].name)
       }
   }
 
@@ -199,12 +189,10 @@ fn Form.new(header_row: [Text], columns: [Column], skip_codes: [Text]) -> Form {
   }
 
   header = header_row.map(name => normalized(name))
-  places = columns.map(column => place_in(header, column.name))
   Form {
     header,
     columns,
-    names: places.map(place => header[place]),
-    places,
+    places: columns.map(column => place_in(header, column.name)),
     skip_codes: skip_codes.map(code => normalized(code)),
   }
 }

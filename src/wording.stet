@@ -35,7 +35,7 @@ pub fn plain_combination(crosstab: Crosstab, order: [Int], cell: Int) -> Text {
 fn combination_with(crosstab: Crosstab, order: [Int], cell: Int, show: fn(Str) -> Text) -> Text {
   order
     .map(question => {
-      name = crosstab.questions[question].name
+      name = crosstab.questions[question].column.name
       "{show(name)}: {show(answer_name(crosstab.answer(cell, question)))}"
     })
     .join(", ")
@@ -74,7 +74,7 @@ pub fn merges(crosstab: Crosstab) -> List<Text> {
   for question in crosstab.questions {
     for answer in question.answers {
       :rare(held) = answer else continue
-      lines.push("{isolated(question.name)}: {rare_name} holds {held.with_commas()} answers")
+      lines.push("{isolated(question.column.name)}: {rare_name} holds {held.with_commas()} answers")
     }
   }
 
@@ -115,7 +115,7 @@ pub fn meaning(verdict: Verdict, min_expected: MinExpected) -> Text {
 fn question_list(analysis: Analysis, questions: [Int]) -> Text {
   require questions.size >= 2
 
-  var names = questions.map(question => isolated(analysis.crosstab.questions[question].name))
+  var names = questions.map(question => isolated(analysis.crosstab.questions[question].column.name))
   last = names.remove(names.size - 1)
   "{names.join(", ")} and {last}"
 }
