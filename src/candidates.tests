@@ -1,7 +1,8 @@
 import ./grid { AnswerCount }
+import ./helpers { grid_of }
 
 fn listed(sizes: [AnswerCount], accepted: [Relationship]) -> List<Relationship> {
-  candidates(Grid.of(sizes) else panic("it's small"), accepted)
+  candidates(grid_of(sizes), accepted)
 }
 
 test "with nothing accepted, the candidates are the pairs, in the order of their questions" {

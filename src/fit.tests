@@ -1,5 +1,6 @@
 import random
 import ./grid { AnswerCount }
+import ./helpers { berkeley_admissions, grid_of }
 
 const every_pair: List<Relationship> = [[0, 1], [0, 2], [1, 2]]
 
@@ -7,7 +8,7 @@ type SmallCount = Size where it <= 40
 type PositiveCount = Size where 1 <= it <= 40
 
 fn fit(sizes: [AnswerCount], counts: [Size], accepted: [Relationship]) -> List<F64> {
-  expected_counts(Grid.of(sizes) else panic("it's small"), counts, accepted)
+  expected_counts(grid_of(sizes), counts, accepted)
 }
 
 fn are_close(a: F64, b: F64) -> Bool { (a - b).abs() <= 1e-6 }
@@ -66,13 +67,10 @@ test "accepting every pair keeps each pair's totals, and adds nothing" (
 }
 
 test "Berkeley's admissions have the deviance that textbooks give" {
-  // By department, then sex, then admitted or rejected (Bickel, Hammel and O'Connell, 1975).
-  counts: List<Size> = [
-    512, 313, 89, 19, 353, 207, 17, 8, 120, 205, 202, 391,
-    138, 279, 131, 244, 53, 138, 94, 299, 22, 351, 24, 317,
-  ]
+  berkeley = berkeley_admissions()
+  counts = berkeley.counts
   var deviance = 0.0
-  for cell, expected in fit([6, 2, 2], counts, every_pair) {
+  for cell, expected in expected_counts(berkeley.grid, counts, every_pair) {
     deviance += 2.0 * F64(counts[cell]) * (F64(counts[cell]) / expected).ln()
   }
 
@@ -163,14 +161,14 @@ test "a fit that can't reach the tight tolerance isn't refused" {
 }
 
 test "a fit that runs out of rounds is refused" {
-  grid = Grid.of([2, 2, 2]) else panic("it's small")
+  grid = grid_of([2, 2, 2])
   margins = margins_for(grid, [0, 300, 500, 700, 200, 900, 400, 0], every_pair)
   expect settle(margins, grid.cell_count, patience: 1000, round_limit: 1010) fails Unsettled {}
 }
 
 test "sparse and lopsided tables settle far inside the limit" (seed: u64) {
   var rng = random.new(seed)
-  grid = Grid.of([2, 3, 2, 2]) else panic("it's small")
+  grid = grid_of([2, 3, 2, 2])
   counts = List.filled_by(24, _ => Size(rng.below([1, 1, 3, 10_000][rng.below(4)])))
   margins = margins_for(grid, counts, every_pair + [[0, 3], [1, 3], [2, 3]])
   expect settle(margins, grid.cell_count, patience: 1000, round_limit: max_rounds / 50) succeeds
@@ -184,13 +182,13 @@ test "a fit that gathers speed doesn't spiral" {
     counts[cell] = count
   }
 
-  grid = Grid.of([3, 2, 2, 3]) else panic("it's small")
+  grid = grid_of([3, 2, 2, 3])
   margins = margins_for(grid, counts, every_pair + [[0, 3], [1, 3], [2, 3]])
   expect settle(margins, grid.cell_count, patience: 1000, round_limit: 5000) succeeds
 }
 
 test "a large table of unrelated questions settles at once" {
-  grid = Grid.of([2, 200, 200]) else panic("it's small")
+  grid = grid_of([2, 200, 200])
   counts = List.filled_by(grid.cell_count, cell => Size(100 + cell % 7))
   margins = margins_for(grid, counts, [])
   expect settle(margins, grid.cell_count, patience: 2, round_limit: 2) succeeds
@@ -200,7 +198,7 @@ test "a model that has a formula takes one round, however many cells and respons
   answers = each(3, 40, 150)
   most = each(2, 100, 100_000)
   models: List<List<Relationship>> = [[], [[0, 1]], [[1, 2]], [[0, 1], [0, 2]]]
-  grid = Grid.of([2, answers, answers]) else panic("it's small")
+  grid = grid_of([2, answers, answers])
   var rng = random.new(1)
   counts = List.filled_by(grid.cell_count, _ => Size(rng.below(most)))
   margins = margins_for(grid, counts, models[each(0..4)])

@@ -1,12 +1,13 @@
 import random
 import ./grid { AnswerCount }
+import ./helpers { grid_of }
 
 type FewAnswers = Size where 1 <= it <= 3
 type Shape = List<FewAnswers> where 1 <= it.size <= 5
 
 // Lays out a table in a random order, with counts that are empty, small or huge.
 fn with_layout(shape: Shape, seed: u64, check: fn(List<Size>, Layout)) {
-  grid = Grid.of(shape.map(size => AnswerCount(size))) else panic("it's small")
+  grid = grid_of(shape.map(size => AnswerCount(size)))
   var rng = random.new(seed)
   var counts =
     List.filled_by(grid.cell_count, _ => Size(rng.below([1, 3, 50, 1_000_000][rng.below(4)])))
@@ -44,7 +45,7 @@ test "tiles stay inside the plot, and far enough apart for markers" (shape: Shap
 }
 
 test "the first question splits across, and the second down" {
-  layout = Layout(Grid.of([2, 2]) else panic("it's small"), [1, 3, 1, 3], order: [1, 0])
+  layout = Layout(grid_of([2, 2]), [1, 3, 1, 3], order: [1, 0])
   expect layout.rects == [
     Rect { x: 0.0, y: 0.0, width: 190.0, height: 260.0 },
     Rect { x: 196.0, y: 0.0, width: 570.0, height: 260.0 },
@@ -55,7 +56,7 @@ test "the first question splits across, and the second down" {
 
 test "each split's spans line up with the tiles along its side" {
   counts = List.filled_by(16, cell => Size(cell * cell + 1))
-  layout = Layout(Grid.of([2, 2, 2, 2]) else panic("it's small"), counts, order: [0, 1, 2, 3])
+  layout = Layout(grid_of([2, 2, 2, 2]), counts, order: [0, 1, 2, 3])
   first_cells: List<List<Int>> = [[0, 8], [0, 4], [4, 6, 12, 14], [10, 11, 14, 15]]
   for depth, split in layout.splits {
     rects = first_cells[depth].map(cell => layout.rects[cell])

@@ -1,4 +1,5 @@
 import ./fit { Relationship, expected_counts }
+import ./helpers { grid_of }
 import ./surprise { judge, strongest }
 
 type SmallCount = Size where it <= 99
@@ -21,7 +22,7 @@ fn slow_score(order: [Int], tiles: [Tile], target: Int) -> F64 {
 }
 
 test "no other order has a better score" (drawn: [SmallCount; 16], accepts_three: Bool) {
-  grid = Grid.of([2, 2, 2, 2]) else panic("it's small")
+  grid = grid_of([2, 2, 2, 2])
   accepted: List<Relationship> = if accepts_three { [[0, 1, 2]] } else { [] }
   tiles = tiles_of(grid, drawn.map(count => Size(count)), accepted)
   target = strongest(tiles) else return
@@ -38,7 +39,7 @@ test "no other order has a better score" (drawn: [SmallCount; 16], accepts_three
 
 test "the questions that make a surprise go first, and otherwise keep their order" {
   // Questions 2 and 4 go together, 1 and 3 are unrelated to anything, and 0 has one answer.
-  grid = Grid.of([1, 3, 2, 3, 2]) else panic("it's small")
+  grid = grid_of([1, 3, 2, 3, 2])
   counts = List.filled_by(36, cell => {
     Size(if grid.position(cell, 2) == grid.position(cell, 4) { 90 } else { 10 })
   })

@@ -1,16 +1,9 @@
-import ./helpers { crosstab_with }
+import ./helpers { berkeley_admissions, crosstab_with }
 
 fn evidence_of(trial: Trial) -> Evidence { trial.evidence else panic("it should be judged") }
 
 test "Berkeley's admissions have the gains that textbooks give" {
-  // By department, then sex, then admitted or rejected (Bickel, Hammel and O'Connell, 1975).
-  berkeley = crosstab_with(
-    [6, 2, 2],
-    [
-      512, 313, 89, 19, 353, 207, 17, 8, 120, 205, 202, 391,
-      138, 279, 131, 244, 53, 138, 94, 299, 22, 351, 24, 317,
-    ],
-  )
+  berkeley = berkeley_admissions()
   numbers = [
     trials(berkeley, [], 5.0)[2],
     trials(berkeley, [[0, 1], [0, 2]], 5.0)[0],

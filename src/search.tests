@@ -1,14 +1,10 @@
-import ./helpers { crosstab_with }
+import ./helpers { berkeley_admissions, crosstab_with }
 
 fn questions_of(trials: [Trial]) -> List<Relationship> { trials.map(trial => trial.questions) }
 
 test "what's found explains away a relationship that passed before" {
   // Berkeley's admissions seem to depend on sex, until the departments are allowed for.
-  counts = [
-    512, 313, 89, 19, 353, 207, 17, 8, 120, 205, 202, 391,
-    138, 279, 131, 244, 53, 138, 94, 299, 22, 351, 24, 317,
-  ]
-  search = Search(crosstab_with([6, 2, 2], counts), [], 5.0)
+  search = Search(berkeley_admissions(), [], 5.0)
   expect questions_of(search.found) == [[0, 1], [0, 2]]
   expect questions_of(search.last_round) == [[1, 2]]
 }
