@@ -1,14 +1,8 @@
 // These tests run the real main on a simulated machine.
 import server/scenarios { CommandResult, read_file, run_command, start_command, write_file }
-
-const responses = "form,income\npaper,\nonline,low\npaper,NA\nonline,high\n"
-
-fn with_tool(scene: fn()) {
-  scenarios.run(main, autostart: false, files: [("in.csv", responses)], scene)
-}
-
-fn refusal(exit_code: u8, message: Str) -> CommandResult {
-  CommandResult { exit_code, stderr: "mosaic: {message}\n" }
+import ./command/helpers {
+  expect_report, expect_table, heading_lines, refusal, responses, survey_of, survey_sized,
+  with_tool,
 }
 
 test "the counts are printed or saved, from a file or standard input" with scenarios {
@@ -110,12 +104,6 @@ test "a residual that rounds to zero has no sign" with scenarios {
     expect run_command("-q a -q b --table", input: input).stdout.lines()[1]
       == "1,x,20,20.01,0.00,as_expected"
     expect run_command("-q a -q b", input: input).stdout.contains("20.01 expected, residual 0.00\n")
-  })
-}
-
-fn expect_table(options: Str, input: Str, listed: Str) {
-  with_tool(() => {
-    expect run_command("{options} --table", input: input) == CommandResult { stdout: listed }
   })
 }
 
@@ -483,12 +471,6 @@ test "a repeated header is named even if it starts with a byte order mark and a 
 // Returns the lines of the heading that say what was found.
 fn findings(svg: Str) -> List<Text> { heading_lines(svg, size: 14) }
 
-fn heading_lines(svg: Str, size: Int) -> List<Text> {
-  svg.lines()
-    .filter(line => line.starts_with("<text y=") and line.contains("font-size='{size}'"))
-    .map(line => Text((line.cut('>').1 else panic("it's a tag")).trim_suffix("</text>")))
-}
-
 test "the heading names a white tile that's worth a look, and the table doesn't" with scenarios {
   input = "language,income\n" + "English,low\n".repeat(99) + "English,\n" + "Polish,\n".repeat(4)
   listed = """
@@ -554,19 +536,6 @@ test "more than a million tiles are refused, and nothing is written" with scenar
     expect run_command("{options} {each("--table", "", "-o out")}", input: input)
       == refusal(1, message)
     expect read_file("out") is none
-  })
-}
-
-// Returns a CSV file that has each row as many times as it says.
-fn survey_of(header: Str, rows: [(Str, Int)]) -> Text {
-  "{header}\n" + rows.map(((row, count)) => "{row}\n".repeat(count)).join("")
-}
-
-fn expect_report(options: Str, input: Str, report: Str) {
-  with_tool(() => {
-    expect run_command("{options} --find", input: input) == CommandResult { stdout: report }
-    expect run_command("{options} --find --keep-order -o out", input: input) == CommandResult {}
-    expect read_file("out") == report
   })
 }
 
@@ -832,11 +801,6 @@ test "a search takes six questions, and no more" with scenarios {
     expect run_command("{six} --find", input: input).exit_code == 0
     expect run_command("{six} -q g --table", input: input).exit_code == 0
   })
-}
-
-// Returns a survey in which a and b have these numbers of categories.
-fn survey_sized(a: Int, b: Int) -> Text {
-  "a,b\n" + List.filled_by(max(a, b), row => "{row % a},{row % b}\n").join("")
 }
 
 test "a search takes 100,000 tiles, and no more" with scenarios {
