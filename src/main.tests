@@ -24,7 +24,7 @@ test "the counts are printed or saved, from a file or standard input" with scena
 }
 
 test "a relationship is a surprise until it's accepted, or too rare to judge" with scenarios {
-  input = "\"a,b\",c\n" + "1,x\n2,y\n".repeat(10)
+  input = survey_of(`"a,b",c`, [("1,x", 10), ("2,y", 10)])
   with_tool(() => {
     expect run_command("--table -q a,b -q c", input: input).stdout.lines()[1..3]
       == ["1,x,10,5.00,2.24,more", `1,y,0,5.00,"-2.24","fewer"`]
@@ -37,7 +37,7 @@ test "a relationship is a surprise until it's accepted, or too rare to judge" wi
 }
 
 test "the picture is split for its strongest surprise, unless the order is kept" with scenarios {
-  input = "a,b,c\n" + "1,x,x\n1,y,y\n2,x,x\n2,y,y\n".repeat(20)
+  input = survey_of("a,b,c", [("1,x,x", 20), ("1,y,y", 20), ("2,x,x", 20), ("2,y,y", 20)])
   with_tool(() => {
     expect run_command("-q a -q b -q c", input: input).stdout.contains("<title>b: x, c: x, a: 1\n")
     expect run_command("-q a -q b -q c --keep-order", input: input).stdout
@@ -46,7 +46,7 @@ test "the picture is split for its strongest surprise, unless the order is kept"
 }
 
 test "the picture says what it assumed, and what it found" with scenarios {
-  input = "a,b\n" + "1,x\n".repeat(30) + "2,\n".repeat(20)
+  input = survey_of("a,b", [("1,x", 30), ("2,", 20)])
   with_tool(() => {
     surprising = run_command("-q a -q b", input: input).stdout
     expect surprising.contains(">50 responses by a and b<")
@@ -72,12 +72,7 @@ test "the footnote doesn't put a limit on what chance can shade" with scenarios 
 
 test "of equally strong surprises, the first in the table is outlined" with scenarios {
   // 0 where 5⅓ are expected, and 20 where 12 are, both have a residual of exactly 4 ÷ √3.
-  input = "a,b\n"
-    + "x,-2\n".repeat(16)
-    + "x,-1\n".repeat(16)
-    + "x,0\n".repeat(22)
-    + "y,-1\n".repeat(20)
-    + "y,0\n".repeat(7)
+  input = survey_of("a,b", [("x,-2", 16), ("x,-1", 16), ("x,0", 22), ("y,-1", 20), ("y,0", 7)])
   with_tool(() => {
     expect run_command("-q a -q b --keep-order", input: input).stdout
       .contains("outlined — a: y, b: -2<")
@@ -87,9 +82,18 @@ test "of equally strong surprises, the first in the table is outlined" with scen
 test "a surprise that's exactly on the limit is shaded, even if the fit creeps" with scenarios {
   // Nobody answers a, b and c all alike. Each other combination has 10 responses, and d is even
   // overall, so exactly 5 are expected in each tile.
-  input = "a,b,c,d\n"
-    + "0,0,1,x\n0,0,1,y\n0,1,0,x\n0,1,0,y\n1,0,0,x\n1,0,0,y\n1,1,0,x\n1,1,0,y\n".repeat(5)
-    + "0,1,1,x\n1,0,1,y\n".repeat(10)
+  input = survey_of("a,b,c,d", [
+    ("0,0,1,x", 5),
+    ("0,0,1,y", 5),
+    ("0,1,0,x", 5),
+    ("0,1,0,y", 5),
+    ("1,0,0,x", 5),
+    ("1,0,0,y", 5),
+    ("1,1,0,x", 5),
+    ("1,1,0,y", 5),
+    ("0,1,1,x", 10),
+    ("1,0,1,y", 10),
+  ])
   options = "-q a -q b -q c -q d -a a,b -a a,c -a b,c --keep-order"
   with_tool(() => {
     listed = run_command("{options} --table", input: input).stdout
@@ -99,7 +103,7 @@ test "a surprise that's exactly on the limit is shaded, even if the fit creeps" 
 }
 
 test "a residual that rounds to zero has no sign" with scenarios {
-  input = "a,b\n" + "1,x\n".repeat(20) + "1,y\n2,x\n".repeat(21) + "2,y\n".repeat(22)
+  input = survey_of("a,b", [("1,x", 20), ("1,y", 21), ("2,x", 21), ("2,y", 22)])
   with_tool(() => {
     expect run_command("-q a -q b --table", input: input).stdout.lines()[1]
       == "1,x,20,20.01,0.00,as_expected"
@@ -108,19 +112,20 @@ test "a residual that rounds to zero has no sign" with scenarios {
 }
 
 test "negative answers come before zero, with their own counts and verdicts" with scenarios {
-  input = "rating,form\n"
-    + "1,paper\n".repeat(2)
-    + "1,online\n".repeat(4)
-    + "-1,paper\n".repeat(4)
-    + "-1,online\n".repeat(2)
-    + ",paper\n".repeat(3)
-    + ",online\n"
-    + "2,paper\n"
-    + "2,online\n".repeat(11)
-    + "0,paper\n".repeat(3)
-    + "0,online\n".repeat(5)
-    + "-2,paper\n".repeat(11)
-    + "-2,online\n"
+  input = survey_of("rating,form", [
+    ("1,paper", 2),
+    ("1,online", 4),
+    ("-1,paper", 4),
+    ("-1,online", 2),
+    (",paper", 3),
+    (",online", 1),
+    ("2,paper", 1),
+    ("2,online", 11),
+    ("0,paper", 3),
+    ("0,online", 5),
+    ("-2,paper", 11),
+    ("-2,online", 1),
+  ])
   listed = """
     rating,form,count,expected,residual,verdict
     "-2","online","1","6.00","-2.04","fewer"
@@ -328,16 +333,17 @@ test "accents are ignored in the order, and answers that then tie stay apart" wi
 }
 
 test "answers that differ only in their white space are one category" with scenarios {
-  input = "view,form\n"
-    + "Strongly agree,online\n".repeat(5)
-    + "Strongly  agree,paper\n"
-    + "Strongly\u{a0}agree,paper\n"
-    + "\"Strongly\nagree\",paper\n"
-    + "\"Strongly\r\n\tagree\",paper\n"
-    + "Strongly \u{200b} agree,paper\n"
-    + "Disagree,online\n".repeat(5)
-    + "Disagree,paper\n".repeat(4)
-    + "Dis\u{200b}agree,paper\n"
+  input = survey_of("view,form", [
+    ("Strongly agree,online", 5),
+    ("Strongly  agree,paper", 1),
+    ("Strongly\u{a0}agree,paper", 1),
+    ("\"Strongly\nagree\",paper", 1),
+    ("\"Strongly\r\n\tagree\",paper", 1),
+    ("Strongly \u{200b} agree,paper", 1),
+    ("Disagree,online", 5),
+    ("Disagree,paper", 4),
+    ("Dis\u{200b}agree,paper", 1),
+  ])
   listed = """
     view,form,count,expected,residual,verdict
     Disagree,online,5,5.00,0.00,as_expected
@@ -350,21 +356,27 @@ test "answers that differ only in their white space are one category" with scena
 }
 
 test "a doubled space on one form isn't drawn as a surprise" with scenarios {
-  rows = "Strongly agree,online\nStrongly  agree,paper\nDisagree,online\nDisagree,paper\n"
+  input = survey_of("view,form", [
+    ("Strongly agree,online", 30),
+    ("Strongly  agree,paper", 30),
+    ("Disagree,online", 30),
+    ("Disagree,paper", 30),
+  ])
   with_tool(() => {
-    drawn = run_command("-q view -q form", input: "view,form\n" + rows.repeat(30)).stdout
+    drawn = run_command("-q view -q form", input: input).stdout
     expect drawn.contains(">No surprises") and drawn.count("<title>") == 4
     expect drawn.contains("<title>view: Strongly agree, form: paper\n30 responses, 30.00 expected")
   })
 }
 
 test "names and skip codes are cleaned too, and a joiner is an answer" with scenarios {
-  input = "\"your\nincome\",form\n"
-    + "\u{200b},paper\n"
-    + "no  answer,paper\n"
-    + "\u{feff} \u{200b},paper\n"
-    + "noanswer,paper\n"
-    + "\u{200c},paper\n"
+  input = survey_of("\"your\nincome\",form", [
+    ("\u{200b},paper", 1),
+    ("no  answer,paper", 1),
+    ("\u{feff} \u{200b},paper", 1),
+    ("noanswer,paper", 1),
+    ("\u{200c},paper", 1),
+  ])
   listed = """
     your income,form,count,expected,residual,verdict
     answered,paper,2,2.00,,not_judged
@@ -375,14 +387,15 @@ test "names and skip codes are cleaned too, and a joiner is an answer" with scen
 }
 
 test "a cell with only direction marks is a skip, and they don't split a category" with scenarios {
-  input = "form,income\n"
-    + "paper,\u{200e}\n"
-    + "paper,\n"
-    + "paper,\u{200c}\n"
-    + "online,low\n"
-    + "\u{200f}online\u{200e},\u{200f}\n"
-    + "on\u{202e}line,"
-    + "\u{61c}\u{202a}\u{202b}\u{202c}\u{202d}\u{202e}\u{2066}\u{2067}\u{2068}\u{2069}\n"
+  marks = "\u{61c}\u{202a}\u{202b}\u{202c}\u{202d}\u{202e}\u{2066}\u{2067}\u{2068}\u{2069}"
+  input = survey_of("form,income", [
+    ("paper,\u{200e}", 1),
+    ("paper,", 1),
+    ("paper,\u{200c}", 1),
+    ("online,low", 1),
+    ("\u{200f}online\u{200e},\u{200f}", 1),
+    ("on\u{202e}line,{marks}", 1),
+  ])
   listed = """
     form,income,count,expected,residual,verdict
     online,answered,1,1.00,,not_judged
@@ -395,14 +408,15 @@ test "a cell with only direction marks is a skip, and they don't split a categor
 }
 
 test "direction marks go before spaces and accents are cleaned, in names too" with scenarios {
-  input = "\u{202b}view\u{202c},form\n"
-    + "not \u{200e} at all,paper\n"
-    + "not at all,paper\n"
-    + "\u{2067} not at all \u{2069},paper\n"
-    + "NA\u{200e},paper\n"
-    + "NA,paper\n"
-    + "cafe\u{200e}\u{301},paper\n"
-    + "café,paper\n"
+  input = survey_of("\u{202b}view\u{202c},form", [
+    ("not \u{200e} at all,paper", 1),
+    ("not at all,paper", 1),
+    ("\u{2067} not at all \u{2069},paper", 1),
+    ("NA\u{200e},paper", 1),
+    ("NA,paper", 1),
+    ("cafe\u{200e}\u{301},paper", 1),
+    ("café,paper", 1),
+  ])
   listed = """
     view,form,count,expected,residual,verdict
     café,paper,2,2.00,,not_judged
@@ -472,7 +486,7 @@ test "a repeated header is named even if it starts with a byte order mark and a 
 fn findings(svg: Str) -> List<Text> { heading_lines(svg, size: 14) }
 
 test "the heading names a white tile that's worth a look, and the table doesn't" with scenarios {
-  input = "language,income\n" + "English,low\n".repeat(99) + "English,\n" + "Polish,\n".repeat(4)
+  input = survey_of("language,income", [("English,low", 99), ("English,", 1), ("Polish,", 4)])
   listed = """
     language,income,count,expected,residual,verdict
     English,answered,99,95.19,0.39,as_expected
@@ -494,15 +508,16 @@ test "the heading names a white tile that's worth a look, and the table doesn't"
 }
 
 test "4 responses are worth a look against 0.25 expected, and not against 0.26" with scenarios {
-  rare = "a,b\n" + "2,y\n".repeat(4)
+  far_enough = survey_of("a,b", [("2,y", 4), ("1,x", 60)])
+  too_close = survey_of("a,b", [("2,y", 4), ("1,x", 58)])
   options = "-q a -q b --min-expected 100"
   with_tool(() => {
-    expect findings(run_command(options, input: rare + "1,x\n".repeat(60)).stdout) == [
+    expect findings(run_command(options, input: far_enough).stdout) == [
       "Every expected count is too small to judge.",
       "Too few expected to judge, but worth a look — a: 2, b: y",
       "4 responses, 0.25 expected",
     ]
-    expect findings(run_command(options, input: rare + "1,x\n".repeat(58)).stdout)
+    expect findings(run_command(options, input: too_close).stdout)
       == ["Every expected count is too small to judge."]
   })
 }
@@ -668,7 +683,7 @@ test "a few people who skip a question don't stop a search" with scenarios {
 
 test "a few skips don't undo a merge" with scenarios {
   input = survey_of("language,income", skips_by_language)
-    + List.filled_by(10, at => "L{at},x\n".repeat(5)).join("")
+    + List.filled_by(50, at => "L{at / 5},x\n").join("")
   report = """
     Found: language,income (gain 129.75, df 3, p < 0.0001)
       language: Spanish, income: (skipped) — 150 responses, 74.85 expected
