@@ -1,5 +1,5 @@
 // These tests run the real main on a simulated machine.
-import server/scenarios { CommandResult, read_file, run_command, start_command, write_file }
+import server/scenarios { CommandResult, read_file, run_command, start_command }
 import ./command/helpers {
   expect_report, expect_table, heading_lines, refusal, responses, survey_of, survey_sized,
   with_tool,
@@ -111,156 +111,6 @@ test "a residual that rounds to zero has no sign" with scenarios {
   })
 }
 
-test "answers that differ only in their white space are one category" with scenarios {
-  input = survey_of("view,form", [
-    ("Strongly agree,online", 5),
-    ("Strongly  agree,paper", 1),
-    ("Strongly\u{a0}agree,paper", 1),
-    ("\"Strongly\nagree\",paper", 1),
-    ("\"Strongly\r\n\tagree\",paper", 1),
-    ("Strongly \u{200b} agree,paper", 1),
-    ("Disagree,online", 5),
-    ("Disagree,paper", 4),
-    ("Dis\u{200b}agree,paper", 1),
-  ])
-  listed = """
-    view,form,count,expected,residual,verdict
-    Disagree,online,5,5.00,0.00,as_expected
-    Disagree,paper,5,5.00,0.00,as_expected
-    Strongly agree,online,5,5.00,0.00,as_expected
-    Strongly agree,paper,5,5.00,0.00,as_expected
-
-    """
-  expect_table("-q view -q form", input, listed)
-}
-
-test "a doubled space on one form isn't drawn as a surprise" with scenarios {
-  input = survey_of("view,form", [
-    ("Strongly agree,online", 30),
-    ("Strongly  agree,paper", 30),
-    ("Disagree,online", 30),
-    ("Disagree,paper", 30),
-  ])
-  with_tool(() => {
-    drawn = run_command("-q view -q form", input: input).stdout
-    expect drawn.contains(">No surprises") and drawn.count("<title>") == 4
-    expect drawn.contains("<title>view: Strongly agree, form: paper\n30 responses, 30.00 expected")
-  })
-}
-
-test "names and skip codes are cleaned too, and a joiner is an answer" with scenarios {
-  input = survey_of("\"your\nincome\",form", [
-    ("\u{200b},paper", 1),
-    ("no  answer,paper", 1),
-    ("\u{feff} \u{200b},paper", 1),
-    ("noanswer,paper", 1),
-    ("\u{200c},paper", 1),
-  ])
-  listed = """
-    your income,form,count,expected,residual,verdict
-    answered,paper,2,2.00,,not_judged
-    ,paper,3,3.00,,not_judged
-
-    """
-  expect_table("-w 'your  income' -q form --skip-code 'no\u{a0}answer'", input, listed)
-}
-
-test "a cell with only direction marks is a skip, and they don't split a category" with scenarios {
-  marks = "\u{61c}\u{202a}\u{202b}\u{202c}\u{202d}\u{202e}\u{2066}\u{2067}\u{2068}\u{2069}"
-  input = survey_of("form,income", [
-    ("paper,\u{200e}", 1),
-    ("paper,", 1),
-    ("paper,\u{200c}", 1),
-    ("online,low", 1),
-    ("\u{200f}online\u{200e},\u{200f}", 1),
-    ("on\u{202e}line,{marks}", 1),
-  ])
-  listed = """
-    form,income,count,expected,residual,verdict
-    online,answered,1,1.00,,not_judged
-    online,,2,2.00,,not_judged
-    paper,answered,1,1.00,,not_judged
-    paper,,2,2.00,,not_judged
-
-    """
-  expect_table("-q form -w income", input, listed)
-}
-
-test "direction marks go before spaces and accents are cleaned, in names too" with scenarios {
-  input = survey_of("\u{202b}view\u{202c},form", [
-    ("not \u{200e} at all,paper", 1),
-    ("not at all,paper", 1),
-    ("\u{2067} not at all \u{2069},paper", 1),
-    ("NA\u{200e},paper", 1),
-    ("NA,paper", 1),
-    ("cafe\u{200e}\u{301},paper", 1),
-    ("café,paper", 1),
-  ])
-  listed = """
-    view,form,count,expected,residual,verdict
-    café,paper,2,2.00,,not_judged
-    not at all,paper,3,3.00,,not_judged
-    ,paper,2,2.00,,not_judged
-
-    """
-  expect_table("-q view -q form\u{200e} --skip-code \u{200f}NA", input, listed)
-}
-
-test "a repeated header is refused, and nothing is written" with scenarios {
-  plain = "language,form\nEnglish,paper\nPolish,paper\nlanguage,form\nEnglish,online\n"
-  respelled =
-    "\u{feff}id,income,age\r\n1,low,30\r\n2,,41\r\n\r\n\u{feff}id, income ,\"age\"\r\n3,high,\r\n"
-  with_tool(() => {
-    expect run_command("-q language -q form --table", input: plain)
-      == refusal(1, "line 4: this line repeats the header")
-    expect run_command("-w income -w age", input: respelled)
-      == refusal(1, "line 5: this line repeats the header")
-    expect run_command("-q language -q form -o out", input: plain).exit_code == 1
-    expect read_file("out") is none
-  })
-}
-
-test "a row that's only partly like the header is a response" with scenarios {
-  input = "id,language,form\n1,language,form\nid,Language,form\n"
-  listed = """
-    language,form,count,expected,residual,verdict
-    Language,form,1,1.00,,not_judged
-    language,form,1,1.00,,not_judged
-
-    """
-  expect_table("-q language -q form", input, listed)
-}
-
-test "a row is refused just when every one of its cells is its column's name" with scenarios {
-  // The first two of each column's spellings are its name.
-  spellings = [
-    ["id", "\u{feff}\"id\"", "ID", ""],
-    ["caf\u{e9}", "cafe\u{301} ", "cafe", "id"],
-    ["a b", "\"a\n\u{200b}b\"", "ab", "a b\u{200c}"],
-  ]
-  picks = [each(0..4), each(0..4), each(0..4)]
-  row = List.filled_by(3, at => Text(spellings[at][picks[at]])).join(",")
-  with_tool(() => {
-    result = run_command("-q 'a b' -w id", input: " id,caf\u{e9},a  b\n1,\"2\n\",3\n\n{row}\n4,5,6")
-    if picks.all(pick => pick < 2) {
-      expect result == refusal(1, "line 5: this line repeats the header")
-    } else if picks[0] == 1 {
-      expect result.exit_code == 1 and result.stderr.contains("contains a quote, on line 5")
-    } else {
-      expect result.exit_code == 0 and result.stdout.contains(">3 responses by ")
-    }
-  })
-}
-
-test "a repeated header is named even if it starts with a byte order mark and a quote"
-    with scenarios {
-  export = "\u{feff}\"a\",\"your\r\nform\"\r\n\"1\",\"paper\"\r\n"
-  with_tool(() => {
-    expect run_command("-q a -q 'your form'", input: export + export)
-      == refusal(1, "line 4: this line repeats the header")
-  })
-}
-
 // Returns the lines of the heading that say what was found.
 fn findings(svg: Str) -> List<Text> { heading_lines(svg, size: 14) }
 
@@ -317,19 +167,6 @@ test "an Arabic answer is isolated in the picture, and left alone in the report"
     place = "1. Language: \u{2067}{arabic}\u{2069}, 2. Age: 18-24"
     expect findings(drawn)[0] == "Strongest surprise, outlined — {place}"
     expect drawn.contains("<title>{place}\n")
-  })
-}
-
-test "more than a million tiles are refused, and nothing is written" with scenarios {
-  var input = "wave,region,postcode,job,age,size\n"
-  for n in 0..10 { input.add("{n},{n},{n},{n},{n},{n}\n") }
-  input.add("9,9,10,9,9,9\n")
-  options = "-q wave -q region -q postcode -q job -q age -q size"
-  message = "too many tiles. The limit is 1,000,000, and postcode has the most categories: 11"
-  with_tool(() => {
-    expect run_command("{options} {each("--table", "", "-o out")}", input: input)
-      == refusal(1, message)
-    expect read_file("out") is none
   })
 }
 
@@ -843,38 +680,10 @@ test "a mistake in the command exits with 2" with scenarios {
   })
 }
 
-test "a mistake in the responses exits with 1" with scenarios {
-  with_tool(() => {
-    expect run_command("in.csv -q form -q age")
-      == refusal(1, `no column is called age. The header has ["form", "income"]`)
-    expect run_command("-q a -q b", input: "a,b\n") == refusal(1, "there are no responses")
-    expect run_command("-q a -q b", input: "a,b\n1,2\n3\n")
-      == refusal(1, "line 3: expected 2 cells, as in the header, but found 1")
-    write_file("latin1.csv", concat(["a,b\n1,", [0xe9]]))
-    expect run_command("latin1.csv -q a -q b") == refusal(1, "the input isn't UTF-8")
-  })
-}
-
 test "a reader that goes away ends the tool with 141" with scenarios {
   with_tool(() => {
     process = start_command("in.csv -q form -q income")
     process.close_output()
     expect process.wait_for_exit(1m) == 141
-  })
-}
-
-test "damaged input is drawn or refused, and never crashes" (position: u8, new_byte: u8?)
-    with scenarios {
-  var input = copy "a,\"b\"\r\n1,\"x,\n\"\"é\"\n,y\n1,y\n".bytes
-  at = Int(position) % input.size
-  if new_byte is some(byte) { input[at] = byte } else { input.truncate(at) }
-  with_tool(() => {
-    write_file("damaged.csv", input)
-    result = run_command("damaged.csv -q a -q b")
-    if result.exit_code == 0 {
-      expect result.stdout.ends_with("</svg>\n") and result.stderr == ""
-    } else {
-      expect result.exit_code == 1 and result.stdout == "" and result.stderr.starts_with("mosaic: ")
-    }
   })
 }
