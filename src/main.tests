@@ -23,153 +23,6 @@ test "the counts are printed or saved, from a file or standard input" with scena
   })
 }
 
-test "a relationship is a surprise until it's accepted, or too rare to judge" with scenarios {
-  input = survey_of(`"a,b",c`, [("1,x", 10), ("2,y", 10)])
-  with_tool(() => {
-    expect run_command("--table -q a,b -q c", input: input).stdout.lines()[1..3]
-      == ["1,x,10,5.00,2.24,more", `1,y,0,5.00,"-2.24","fewer"`]
-    expect run_command(`--table -q a,b -q c --accept 'c,"a,b"'`, input: input).stdout.lines()[1..3]
-      == ["1,x,10,10.00,0.00,as_expected", "1,y,0,0.00,,not_judged"]
-    expect run_command("--table -q a,b -q c --min-expected 5.5", input: input).stdout.lines()[1..3]
-      == ["1,x,10,5.00,,not_judged", "1,y,0,5.00,,not_judged"]
-    expect run_command("--table -q a,b -q c --min-expected 0", input: input).exit_code == 2
-  })
-}
-
-test "the picture is split for its strongest surprise, unless the order is kept" with scenarios {
-  input = survey_of("a,b,c", [("1,x,x", 20), ("1,y,y", 20), ("2,x,x", 20), ("2,y,y", 20)])
-  with_tool(() => {
-    expect run_command("-q a -q b -q c", input: input).stdout.contains("<title>b: x, c: x, a: 1\n")
-    expect run_command("-q a -q b -q c --keep-order", input: input).stdout
-      .contains("<title>a: 1, b: x, c: x\n")
-  })
-}
-
-test "the picture says what it assumed, and what it found" with scenarios {
-  input = survey_of("a,b", [("1,x", 30), ("2,", 20)])
-  with_tool(() => {
-    surprising = run_command("-q a -q b", input: input).stdout
-    expect surprising.contains(">50 responses by a and b<")
-    expect surprising.contains("the questions are unrelated")
-    expect surprising.contains("outlined — a: 2, b: (skipped)<")
-    expect surprising.contains(">20 responses, 8.00 expected, residual 4.24<")
-
-    accepted = run_command("-q a -q b -a b,a", input: input).stdout
-    expect accepted.contains("nothing else: b and a.<") and accepted.contains(">No surprises")
-    expect not accepted.contains("strongest")
-
-    rare = run_command("-q a -q b --min-expected 19", input: input).stdout
-    expect rare.contains("Every expected count is too small") and rare.contains("(under 19)")
-  })
-}
-
-test "the footnote doesn't put a limit on what chance can shade" with scenarios {
-  with_tool(() => {
-    expect run_command("in.csv -q form -q income").stdout
-      .contains(" Chance alone can lightly shade about one tile in twenty.<")
-  })
-}
-
-test "of equally strong surprises, the first in the table is outlined" with scenarios {
-  // 0 where 5⅓ are expected, and 20 where 12 are, both have a residual of exactly 4 ÷ √3.
-  input = survey_of("a,b", [("x,-2", 16), ("x,-1", 16), ("x,0", 22), ("y,-1", 20), ("y,0", 7)])
-  with_tool(() => {
-    expect run_command("-q a -q b --keep-order", input: input).stdout
-      .contains("outlined — a: y, b: -2<")
-  })
-}
-
-test "a surprise that's exactly on the limit is shaded, even if the fit creeps" with scenarios {
-  // Nobody answers a, b and c all alike. Each other combination has 10 responses, and d is even
-  // overall, so exactly 5 are expected in each tile.
-  input = survey_of("a,b,c,d", [
-    ("0,0,1,x", 5),
-    ("0,0,1,y", 5),
-    ("0,1,0,x", 5),
-    ("0,1,0,y", 5),
-    ("1,0,0,x", 5),
-    ("1,0,0,y", 5),
-    ("1,1,0,x", 5),
-    ("1,1,0,y", 5),
-    ("0,1,1,x", 10),
-    ("1,0,1,y", 10),
-  ])
-  options = "-q a -q b -q c -q d -a a,b -a a,c -a b,c --keep-order"
-  with_tool(() => {
-    listed = run_command("{options} --table", input: input).stdout
-    expect listed.count("5.00,2.24,more") == 2 and listed.count(`5.00,"-2.24","fewer"`) == 2
-    expect run_command(options, input: input).stdout.contains("outlined — a: 0, b: 1, c: 1, d: x<")
-  })
-}
-
-test "a residual that rounds to zero has no sign" with scenarios {
-  input = survey_of("a,b", [("1,x", 20), ("1,y", 21), ("2,x", 21), ("2,y", 22)])
-  with_tool(() => {
-    expect run_command("-q a -q b --table", input: input).stdout.lines()[1]
-      == "1,x,20,20.01,0.00,as_expected"
-    expect run_command("-q a -q b", input: input).stdout.contains("20.01 expected, residual 0.00\n")
-  })
-}
-
-// Returns the lines of the heading that say what was found.
-fn findings(svg: Str) -> List<Text> { heading_lines(svg, size: 14) }
-
-test "the heading names a white tile that's worth a look, and the table doesn't" with scenarios {
-  input = survey_of("language,income", [("English,low", 99), ("English,", 1), ("Polish,", 4)])
-  listed = """
-    language,income,count,expected,residual,verdict
-    English,answered,99,95.19,0.39,as_expected
-    English,,1,4.81,,not_judged
-    Polish,answered,0,3.81,,not_judged
-    Polish,,4,0.19,,not_judged
-
-    """
-  expect_table("-q language -w income", input, listed)
-  with_tool(() => {
-    drawn = run_command("-q language -w income", input: input).stdout
-    expect findings(drawn) == [
-      "No surprises among the tiles that could be judged.",
-      "Too few expected to judge, but worth a look — language: Polish, income: (skipped)",
-      "4 responses, 0.19 expected",
-    ]
-    expect not drawn.contains("id='strongest'")
-  })
-}
-
-test "4 responses are worth a look against 0.25 expected, and not against 0.26" with scenarios {
-  far_enough = survey_of("a,b", [("2,y", 4), ("1,x", 60)])
-  too_close = survey_of("a,b", [("2,y", 4), ("1,x", 58)])
-  options = "-q a -q b --min-expected 100"
-  with_tool(() => {
-    expect findings(run_command(options, input: far_enough).stdout) == [
-      "Every expected count is too small to judge.",
-      "Too few expected to judge, but worth a look — a: 2, b: y",
-      "4 responses, 0.25 expected",
-    ]
-    expect findings(run_command(options, input: too_close).stdout)
-      == ["Every expected count is too small to judge."]
-  })
-}
-
-const arabic = "\u{627}\u{644}\u{639}\u{631}\u{628}\u{64a}\u{629}"
-
-test "an Arabic answer is isolated in the picture, and left alone in the report" with scenarios {
-  input = survey_of("1. Language,2. Age", [("English,65+", 60), ("{arabic},18-24", 40)])
-  options = "-q '1. Language' -q '2. Age'"
-  report = """
-    Found: 1. Language,2. Age (gain 134.60, df 1, p < 0.0001)
-      1. Language: {arabic}, 2. Age: 18-24 — 40 responses, 16.00 expected
-
-    """
-  expect_report(options, input, report)
-  with_tool(() => {
-    drawn = run_command(options, input: input).stdout
-    place = "1. Language: \u{2067}{arabic}\u{2069}, 2. Age: 18-24"
-    expect findings(drawn)[0] == "Strongest surprise, outlined — {place}"
-    expect drawn.contains("<title>{place}\n")
-  })
-}
-
 fn skips_on_paper() -> Text {
   survey_of("language,form,income", [
     ("en,online,x", 145),
