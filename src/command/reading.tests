@@ -1,6 +1,27 @@
 // Which responses the command reads, and which it refuses.
-import server/scenarios { read_file, run_command, write_file }
+import server/scenarios { CommandResult, read_file, run_command, write_file }
 import ./helpers { expect_table, refusal, with_tool }
+
+test "an export may have semicolons, a byte order mark, blank lines and no last line break"
+    with scenarios {
+  export = "\u{feff}id;pay, gross;form\r\n1;10,5;paper\r\n2;;paper\r\n\r\n"
+    + ";;\r\n4;\"9;5\";online\r\n5;10,5;paper"
+  listed = """
+    form,"pay, gross",count,expected,residual,verdict
+    online,answered,1,0.60,,not_judged
+    online,,0,0.40,,not_judged
+    paper,answered,2,1.80,,not_judged
+    paper,,1,1.20,,not_judged
+    ,answered,0,0.60,,not_judged
+    ,,1,0.40,,not_judged
+
+    """
+  with_tool(() => {
+    write_file("export.csv", export)
+    expect run_command("export.csv -q form -w 'pay, gross' --table")
+      == CommandResult { stdout: listed }
+  })
+}
 
 test "a repeated header is refused, and nothing is written" with scenarios {
   plain = "language,form\nEnglish,paper\nPolish,paper\nlanguage,form\nEnglish,online\n"
@@ -66,6 +87,15 @@ test "a mistake in the responses exits with 1" with scenarios {
       == refusal(1, "line 3: expected 2 cells, as in the header, but found 1")
     write_file("latin1.csv", concat(["a,b\n1,", [0xe9]]))
     expect run_command("latin1.csv -q a -q b") == refusal(1, "the input isn't UTF-8")
+  })
+}
+
+test "a message's line number counts the line breaks inside cells" with scenarios {
+  with_tool(() => {
+    expect run_command(
+      "-q form -q income --table",
+      input: "form,income\n\"on\npaper\",low\nonline\n",
+    ) == refusal(1, "line 4: expected 2 cells, as in the header, but found 1")
   })
 }
 
