@@ -1,15 +1,12 @@
 #!/usr/bin/env python3
 """Runs random surveys and options through the built program, and compares it with model.py."""
 import collections
-import csv
 import itertools
-import os
 import random
 import re
-import subprocess
 
 import model
-import svg
+from program import Survey, questions, rounds_to
 
 NAMES = ["age", "form", "your income", "first language", "region"]
 SKIPS = ["", " ", "NA", " 99", "no answer"]
@@ -34,26 +31,17 @@ def random_rows(rng, has_empty_cells):
     return rows
 
 
-def write(rng, rows):
-    """Saves the rows with their columns in any order, and their names, answers and skips spelled in any way."""
+def respelled_survey(rng, rows):
+    """Has the rows with their columns in any order, and their names, answers and skips spelled in any way."""
     columns = rng.sample(range(len(NAMES)), len(NAMES))
-    with open("in.csv", "w", newline="", encoding="utf-8") as file:
-        out = csv.writer(file, delimiter=rng.choice(",;\t|"))
-        out.writerow(respelled(rng, NAMES[at]) for at in columns)
-        out.writerows([respelled(rng, row[at] or rng.choice(SKIPS)) for at in columns] for row in rows)
+    delimiter = rng.choice(",;\t|")
+    header = [respelled(rng, NAMES[at]) for at in columns]
+    cells = [[respelled(rng, row[at] or rng.choice(SKIPS)) for at in columns] for row in rows]
+    return Survey(header, cells, delimiter=delimiter)
 
 
-def run(options):
-    command = [os.environ["PROGRAM"], "in.csv", "--skip-code", "NA", "--skip-code", "99"]
-    return subprocess.check_output(command + options).decode()
-
-
-def rounds_to(text, value):
-    return abs(float(text) - value) <= 0.005 + 1e-6
-
-
-def check_table(options, names, counts, expected, minimum):
-    header, *rows = csv.reader(run(options + ["--table"]).splitlines())
+def check_table(survey, options, names, counts, expected, minimum):
+    header, *rows = survey.table(options)
     assert header == names + ["count", "expected", "residual", "verdict"], options
     assert [tuple(row[:-4]) for row in rows] == list(expected), options
     for row, (cell, value) in zip(rows, expected.items()):
@@ -96,25 +84,26 @@ def check_tooltips(picture, names, counts, expected, minimum):
 def check(rng):
     asked = rng.sample(range(len(NAMES)), rng.randint(2, 5))
     names = [NAMES[at] for at in asked]
-    whether = [at for at in asked if rng.random() < 0.2]
+    whether = [at for at in range(len(asked)) if rng.random() < 0.2]
     accepted = [rng.sample(range(len(asked)), rng.randint(1, min(3, len(asked)))) for _ in range(rng.randint(0, 4))]
     minimum = rng.choice([1, 5, 12.5])
-    options = [f"--{'whether' if at in whether else 'question'}={respelled(rng, NAMES[at])}" for at in asked]
+    options = questions([respelled(rng, name) for name in names], whether)
     options += ["--accept=" + ",".join(f'"{respelled(rng, names[at])}"' for at in group) for group in accepted]
     options += [f"--min-expected={minimum}", f"--skip-code={respelled(rng, 'no answer')}"]
+    options += ["--skip-code", "NA", "--skip-code", "99"]
 
     # With three relationships, empty cells can make a fit creep, and the model would be too slow.
     # src/fit.tests has those tables.
     rows = random_rows(rng, has_empty_cells=len(accepted) < 3)
-    write(rng, rows)
-    responses = [tuple("answered" if row[at] and at in whether else row[at] for at in asked) for row in rows]
+    survey = respelled_survey(rng, rows)
+    responses = model.with_whether([model.part(row, asked) for row in rows], whether)
     counts = collections.Counter(responses)
     expected = model.fit(model.cells(responses, key=lambda answer: (answer == "", answer)), counts, accepted)
 
-    check_table(options, names, counts, expected, minimum)
-    picture = svg.Picture(run(options))
+    check_table(survey, options, names, counts, expected, minimum)
+    picture = survey.picture(options)
     check_order(picture, len(rows), [names[at] for at in model.best_order(counts, expected, minimum)])
-    check_order(svg.Picture(run(options + ["--keep-order"])), len(rows), names)
+    check_order(survey.picture(options + ["--keep-order"]), len(rows), names)
     check_assumptions(picture, [[names[at] for at in group] for group in accepted])
     check_tooltips(picture, names, counts, expected, minimum)
 

@@ -2,14 +2,13 @@
 """Draws surveys in scripts of both directions, and checks the order in which a viewer would show their text."""
 import csv
 import itertools
-import os
 import random
 import re
-import subprocess
 import unicodedata
 
 import bidi
 import svg
+from program import Survey, questions
 
 LATIN = "bcdfg"
 HEBREW = "\u05d0\u05d1\u05d2\u05d3\u05d4"
@@ -22,10 +21,7 @@ NO_DIRECTION = ["1.", "18-24", "65+", "5%", "-", "!", "?", "2"]
 
 
 def run(names, rows, options):
-    with open("in.csv", "w", newline="", encoding="utf-8") as file:
-        csv.writer(file, quoting=csv.QUOTE_ALL).writerows([names] + rows)
-    questions = [f"--question={name}" for name in names]
-    return subprocess.check_output([os.environ["PROGRAM"], "in.csv"] + questions + options).decode()
+    return Survey(names, rows, quoting=csv.QUOTE_ALL).run(questions(names) + options)
 
 
 def random_text(rng, alphabets):

@@ -2,12 +2,11 @@
 """Checks that --merge-under gives what the built program makes of responses that model.py has recoded."""
 import collections
 import csv
-import os
 import random
-import subprocess
 
 import model
 import svg
+from program import Survey, questions
 
 NAMES = ["job", "age", "town"]
 ANSWERS = ["", "2", "10", "(skipped)", "No", "no", "so so", "yes", "zebra"]
@@ -15,11 +14,9 @@ STAND_IN = "zzz"  # It sorts after the other answers, as (rare) should.
 
 
 def run(names, responses, options):
-    with open("in.csv", "w", newline="", encoding="utf-8") as file:
-        csv.writer(file).writerows(row[::-1] for row in [names] + responses)
-    questions = [f"--question={name}" for name in names]
-    output = subprocess.check_output([os.environ["PROGRAM"], "in.csv"] + questions + options)
-    return output.decode().replace(STAND_IN, "(rare)")
+    """The file has its columns in reverse, and the output has (rare) for the stand-in."""
+    survey = Survey(names[::-1], [row[::-1] for row in responses])
+    return survey.run(questions(names) + options).replace(STAND_IN, "(rare)")
 
 
 def random_responses(rng, question_count):

@@ -4,6 +4,11 @@ import itertools
 import math
 
 
+def with_whether(responses, whether):
+    """Returns the responses as they're counted, if `whether` has the questions named by --whether."""
+    return [tuple("answered" if answer and at in whether else answer for at, answer in enumerate(row)) for row in responses]
+
+
 def merged(responses, count, name):
     """Returns the responses with the rare answers renamed, and how many answers that is in each question."""
     columns, held = [], []

@@ -1,16 +1,14 @@
 #!/usr/bin/env python3
 """Reads the built program's SVG back, and checks it against a count and a fit made here."""
 import collections
-import csv
 import itertools
 import math
-import os
 import random
 import re
-import subprocess
 
 import model
 import svg
+from program import Survey, questions
 
 # In the order in which they're drawn.
 CHOICES = ["</svg> & 'so' \"on\"", "yes", "日本語", "(skipped)"]
@@ -27,10 +25,7 @@ SHADES = {
 
 
 def draw(names, rows, options):
-    with open("in.csv", "w", newline="", encoding="utf-8") as file:
-        csv.writer(file).writerows([names] + rows)
-    questions = [f"--question={name}" for name in names]
-    return svg.Picture(subprocess.check_output([os.environ["PROGRAM"], "in.csv"] + questions + options))
+    return Survey(names, rows).picture(questions(names) + options)
 
 
 def check_marks(tiles, counts, expected):
@@ -222,10 +217,10 @@ def check_long_names(rng):
             assert text == whole or (len(text) == columns < len(whole) and "…" in text), text
             assert whole.startswith(start) and whole.endswith(end), text
 
-    questions, answers = names(2), names(rng.randint(2, 8))
-    picture = draw(questions, [(answer, "y") for answer in answers], [])
+    header, answers = names(2), names(rng.randint(2, 8))
+    picture = draw(header, [(answer, "y") for answer in answers], [])
     left, top = picture.bands
-    check_texts([top.heading.text, left.heading.text], questions, 64)
+    check_texts([top.heading.text, left.heading.text], header, 64)
     check_texts([label.text.text for label in top.labels], answers, 36)
 
     # Even at half an em for each letter, a heading that's longer than this would leave its side.

@@ -1,16 +1,13 @@
 #!/usr/bin/env python3
 """Checks the order of the answers, in the table and the picture, against a model of the rule."""
-import csv
 import fractions
 import itertools
-import os
 import random
 import re
-import subprocess
 import unicodedata
-import xml.etree.ElementTree as xml
 
 import bidi
+from program import Survey
 
 NUMBER = re.compile(r"((?:\A[-−+])?[0-9]+(?:,[0-9]{3}(?![0-9]))*(?:\.[0-9]+)?)")
 
@@ -29,28 +26,25 @@ def model_key(answer):
     return (answer == "", pieces, answer)
 
 
-def run(counts, options):
+def shuffled_survey(counts):
     rows = [(answer, "x") for answer, count in counts.items() for _ in range(count)]
     rng.shuffle(rows)
-    with open("in.csv", "w", newline="", encoding="utf-8") as file:
-        csv.writer(file).writerows([("a", "b")] + rows)
-    return subprocess.check_output([os.environ["PROGRAM"], "in.csv", "--keep-order"] + options).decode()
+    return Survey(["a", "b"], rows)
 
 
 def listed(counts):
     """Returns each row's answer and count. A ' at the start or after a comma only guards a formula."""
-    _, *rows = csv.reader(run(counts, ["-q", "a", "-q", "b", "--table"]).splitlines())
+    _, *rows = shuffled_survey(counts).table(["--keep-order", "-q", "a", "-q", "b"])
     return [(re.sub("(^|,)'", r"\1", row[0]), int(row[2])) for row in rows]
 
 
 def drawn(counts, questions, axis):
     """Returns each tile's answer and count, in the order that they stand along the axis."""
-    tiles = []
-    for title, mark, *_ in xml.fromstring(run(counts, questions)).find(".//*[@id='tiles']"):
-        names, numbers, _ = bidi.without_marks(title.text).split("\n")
-        answer = dict(part.split(": ") for part in names.split(", "))["a"]
-        tiles.append((float(mark.get(axis)), answer.replace("(skipped)", ""), int(numbers.split()[0])))
-    return [(answer, count) for _, answer, count in sorted(tiles)]
+    picture = shuffled_survey(counts).picture(["--keep-order"] + questions)
+    return [
+        (bidi.without_marks(tile.answers["a"]).replace("(skipped)", ""), int(tile.numbers.split()[0]))
+        for tile in sorted(picture.tiles, key=lambda tile: tile.mark.start[axis])
+    ]
 
 
 def check(answers):
@@ -58,8 +52,8 @@ def check(answers):
     wanted = [(answer, counts[answer]) for answer in sorted(counts, key=model_key)]
     for where, found in [
         ("table", listed(counts)),
-        ("picture, across", drawn(counts, ["-q", "a", "-q", "b"], "x")),
-        ("picture, down", drawn(counts, ["-q", "b", "-q", "a"], "y")),
+        ("picture, across", drawn(counts, ["-q", "a", "-q", "b"], axis=0)),
+        ("picture, down", drawn(counts, ["-q", "b", "-q", "a"], axis=1)),
     ]:
         for got, expected in itertools.zip_longest(found, wanted):
             assert got == expected, f"{where}: found {got} where {expected} belongs"

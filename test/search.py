@@ -4,12 +4,11 @@ import collections
 import csv
 import itertools
 import math
-import os
 import random
 import re
-import subprocess
 
 import model
+from program import Survey, questions, rounds_to
 
 NAMES = ["age", "language, at home", 'the "form"', "-income", "région", "a;b"]
 SURVEYS = 200
@@ -41,16 +40,8 @@ def responses_with_few_skips(rng, question_count):
     return responses
 
 
-def run(options):
-    return subprocess.check_output([os.environ["PROGRAM"], "in.csv"] + options).decode()
-
-
 def written(names):
     return ",".join('"' + name.replace('"', '""') + '"' if "," in name or '"' in name else name for name in names)
-
-
-def rounds_to(text, value, places):
-    return re.fullmatch(rf"\d+\.\d{{{places}}}", text) and abs(float(text) - value) <= 0.5 / 10**places + 1e-6
 
 
 def check_report(report, entries, names):
@@ -64,43 +55,41 @@ def check_report(report, entries, names):
             continue
         gain, df, p = numbers
         shown = re.fullmatch(rf"{re.escape(start)} \(gain (\S+), df {df}, p (?:< 0\.0001|= (\S+))\)", next(lines))
-        assert shown and rounds_to(shown[1], gain, 2), (report, entries)
-        assert shown[2] is None if p < 0.0001 else rounds_to(shown[2], p, 4), (report, entries)
+        assert shown and rounds_to(shown[1], gain), (report, entries)
+        assert shown[2] is None if p < 0.0001 else rounds_to(shown[2], p, places=4), (report, entries)
         if example:
             answers, count, expected = example
             place = ", ".join(f"{names[at]}: {answer or '(skipped)'}" for at, answer in zip(group, answers))
             start = f"  {place} — {count:,} response{'' if count == 1 else 's'}, "
             shown = re.fullmatch(rf"{re.escape(start)}(\S+) expected", next(lines))
-            assert shown and rounds_to(shown[1], expected, 2), (report, entries)
+            assert shown and rounds_to(shown[1], expected), (report, entries)
     assert next(lines, None) is None, (report, entries)
 
 
-def check_accepting(options, report):
+def check_accepting(survey, options, report):
     """Gives each finding to --accept as the report writes it."""
     found = [f"--accept={text}" for text in re.findall(r"^Found: (.*) \(gain", report, re.M)]
     rest = re.sub(r"^Found: .*\n.*\n", "", report, flags=re.M)
-    assert run(options + found + ["--find"]) == (rest or "Nothing to test.\n"), (options, report)
+    assert survey.run(options + found + ["--find"]) == (rest or "Nothing to test.\n"), (options, report)
     for output in [[], ["--table"]]:
-        assert run(options + output + ["--accept-found"]) == run(options + output + found), options
+        assert survey.run(options + output + ["--accept-found"]) == survey.run(options + output + found), options
 
 
 def check(rng, draw_responses, whether_share):
     """Returns whether the model could fit this survey. It's too slow if empty tiles make a fit creep."""
     names = rng.sample(NAMES, rng.choice([2, 3, 3, 4, 4, 5, 6]))
     responses = draw_responses(rng, len(names))
-    with open("in.csv", "w", newline="", encoding="utf-8") as file:
-        csv.writer(file, quoting=csv.QUOTE_ALL).writerows(row[::-1] for row in [names] + responses)
+    survey = Survey(names[::-1], [row[::-1] for row in responses], quoting=csv.QUOTE_ALL)
 
     accepted = [rng.sample(range(len(names)), rng.randint(1, min(3, len(names)))) for _ in range(rng.choice([0, 0, 1, 3]))]
     minimum = rng.choice([1, 5, 12.5])
     whether = [at for at in range(len(names)) if rng.random() < whether_share]
-    options = [f"--{'whether' if at in whether else 'question'}={name}" for at, name in enumerate(names)]
-    options += [f"--min-expected={minimum}"]
+    options = questions(names, whether) + [f"--min-expected={minimum}"]
     options += [f"--accept={written(model.part(names, group))}" for group in accepted]
-    report = run(options + ["--find"])
-    check_accepting(options, report)
+    report = survey.run(options + ["--find"])
+    check_accepting(survey, options, report)
 
-    responses = [tuple("answered" if cell and at in whether else cell for at, cell in enumerate(row)) for row in responses]
+    responses = model.with_whether(responses, whether)
     cells = model.cells(responses, key=lambda answer: (answer == "", answer))
     try:
         check_report(report, model.search(cells, collections.Counter(responses), accepted, minimum, whether), names)
