@@ -4,7 +4,6 @@ import collections
 import itertools
 import math
 import random
-import re
 
 import model
 import svg
@@ -173,7 +172,7 @@ def check_legend(picture):
         assert svg.are_apart(a, b), (a, b)
 
 
-def check(names, rows):
+def check_survey(names, rows):
     """Accepts a relationship among all but the last question, whose fit has a formula.
 
     Returns whether there's a surprise, and whether a tile is worth a look.
@@ -203,7 +202,55 @@ def check(names, rows):
     return strongest is not None, worth_a_look is not None
 
 
-def check_long_names(rng):
+def random_rows(rng, question_count, row_count):
+    choices = [answer.replace("(skipped)", "") for answer in CHOICES]
+    sizes = [rng.randint(1, 4) for _ in range(question_count)]
+    cells = list(itertools.product(*(rng.sample(choices, size) for size in sizes)))
+    weights = [rng.choice([0.0001, 0.1, 1, 1, 2]) for _ in cells]
+    return rng.choices(cells, weights, k=row_count)
+
+
+def check_random_surveys(rng):
+    for question_count, row_count, _ in itertools.product([2, 3, 4, 5], [1, 30, 3000], range(5)):
+        check_survey(["a", "b<", "c", "d", "e"][:question_count], random_rows(rng, question_count, row_count))
+
+
+def check_small_groups(rng):
+    """A few people who all answer alike make a large white tile. Two such groups of one size often tie."""
+    kinds = set()
+    for question_count, _ in itertools.product([2, 3], range(40)):
+        rows = list(itertools.product(CHOICES[:2], repeat=question_count)) * 20
+        rows += [rng.choice(rows)] * rng.choice([0, 60])
+        for rare in zip(*(rng.sample(["日本語", ""], 2) for _ in range(question_count))):
+            rows += [rare] * rng.choice([2, 3, 4, 4, 9])
+        kinds.add(check_survey(["a", "b", "c"][:question_count], rows))
+    assert len(kinds) == 4, kinds
+
+
+def check_crowded_tiles():
+    """The picture grows with the number of tiles, so that a crowd of them still has room for its counts."""
+    picture = draw(["a", "b"], list(itertools.product(range(60), repeat=2)), [])
+    assert all(tile.label.text == "1" for tile in picture.tiles)
+
+
+def check_long_answer():
+    """A long answer is cut in its label, and is whole in its tooltip."""
+    picture = draw(["a", "b"], [("x" * 37, "y" * 36)], [])
+    assert picture.tiles[0].answers == {"a": "x" * 37, "b": "y" * 36}
+    assert {band.labels[0].text.text for band in picture.bands} == {"x" * 35 + "…", "y" * 36}
+
+
+def check_names_that_start_alike():
+    """Answers and questions that differ only after the cut can still be told apart."""
+    stem = "How satisfied are you with each of the following parts of our service? "
+    answers = ["I completed the questionnaire myself " + way for way in ("online", "on paper")]
+    picture = draw([stem + "[Price]", stem + "[Speed]"], [(answer, "y") for answer in answers], [])
+    left, top = picture.bands
+    assert top.heading.text.endswith("[Price]") and left.heading.text.endswith("[Speed]"), top.heading.text
+    assert [label.text.text[-6:] for label in top.labels] == [" paper", "online"]
+
+
+def check_random_long_names(rng):
     """However alike some names are, each label fits its own name, and no other label is the same."""
 
     def names(count):
@@ -228,68 +275,40 @@ def check_long_names(rng):
     assert len(left.heading.text) * float(left.heading.attributes["font-size"]) / 2 <= end - start, left.heading
 
 
-def check_footnote(rng, expected):
+def check_wrapping_without_spaces():
+    """A question with no spaces is wrapped too. A Japanese letter is an em wide, and these others half."""
+    for name, ems in [("どのような方法で回答しましたか" * 5, 1), ("household_income_" * 8, 0.5)]:
+        picture = draw([name, "b"], [("x", "y"), ("z", "")] * 20, [])
+        assert picture.heading.replace(" ", "").count(name) == 2, picture.heading
+        for line in picture.heading_lines:
+            width = sum(letter in name for letter in line.text) * ems * float(line.attributes["font-size"])
+            assert line.start[0] + width <= picture.page.end[0], line
+
+
+def check_footnote(rng):
     """What the footnote says of chance is true of two shuffled questions, with 100 answers each."""
-    answers = list(range(100)) * 100 * expected
-    picture = draw(["a", "b"], list(zip(answers, rng.sample(answers, len(answers)))), [])
     light = [SHADES["more"].words, SHADES["fewer"].words]
-    share = sum(tile.verdict in light for tile in picture.tiles) / len(picture.tiles)
-    promise = re.search("shade (.*) one tile in twenty", picture.footnote)[1]
-    low, high = {"up to": (0, 0.05), "about": (0.035, 0.065)}[promise]
-    assert low <= share <= high, (promise, expected, share)
+    for expected in [5, 9, 16, 50]:
+        answers = list(range(100)) * 100 * expected
+        picture = draw(["a", "b"], list(zip(answers, rng.sample(answers, len(answers)))), [])
+        assert "shade about one tile in twenty" in picture.footnote, picture.footnote
+        share = sum(tile.verdict in light for tile in picture.tiles) / len(picture.tiles)
+        assert 0.035 <= share <= 0.065, (expected, share)
 
 
-def random_rows(rng, question_count, row_count):
-    choices = [answer.replace("(skipped)", "") for answer in CHOICES]
-    sizes = [rng.randint(1, 4) for _ in range(question_count)]
-    cells = list(itertools.product(*(rng.sample(choices, size) for size in sizes)))
-    weights = [rng.choice([0.0001, 0.1, 1, 1, 2]) for _ in cells]
-    return rng.choices(cells, weights, k=row_count)
+def check_forbidden_characters():
+    """A character that XML forbids mustn't spoil the whole picture, which `draw` then couldn't parse."""
+    draw(["a", "b"], [("bell\x07", "\uffff"), ("x", "y")], [])
 
 
 rng = random.Random(1)
-for question_count, row_count, _ in itertools.product([2, 3, 4, 5], [1, 30, 3000], range(5)):
-    check(["a", "b<", "c", "d", "e"][:question_count], random_rows(rng, question_count, row_count))
-
-# A few people who all answer alike make a large white tile. Two such groups of one size often tie.
-kinds = set()
-for question_count, _ in itertools.product([2, 3], range(40)):
-    rows = list(itertools.product(CHOICES[:2], repeat=question_count)) * 20
-    rows += [rng.choice(rows)] * rng.choice([0, 60])
-    for rare in zip(*(rng.sample(["日本語", ""], 2) for _ in range(question_count))):
-        rows += [rare] * rng.choice([2, 3, 4, 4, 9])
-    kinds.add(check(["a", "b", "c"][:question_count], rows))
-assert len(kinds) == 4, kinds
-
-# The picture grows with the number of tiles, so that a crowd of them still has room for its counts.
-picture = draw(["a", "b"], list(itertools.product(range(60), repeat=2)), [])
-assert all(tile.label.text == "1" for tile in picture.tiles)
-
-# A long answer is cut in its label, and is whole in its tooltip.
-picture = draw(["a", "b"], [("x" * 37, "y" * 36)], [])
-assert picture.tiles[0].answers == {"a": "x" * 37, "b": "y" * 36}
-assert {band.labels[0].text.text for band in picture.bands} == {"x" * 35 + "…", "y" * 36}
-
-# Answers and questions that differ only after the cut can still be told apart.
-stem = "How satisfied are you with each of the following parts of our service? "
-answers = ["I completed the questionnaire myself " + way for way in ("online", "on paper")]
-picture = draw([stem + "[Price]", stem + "[Speed]"], [(answer, "y") for answer in answers], [])
-left, top = picture.bands
-assert top.heading.text.endswith("[Price]") and left.heading.text.endswith("[Speed]"), top.heading.text
-assert [label.text.text[-6:] for label in top.labels] == [" paper", "online"]
+check_random_surveys(rng)
+check_small_groups(rng)
+check_crowded_tiles()
+check_long_answer()
+check_names_that_start_alike()
 for _ in range(100):
-    check_long_names(rng)
-
-# A question with no spaces is wrapped too. A Japanese letter is an em wide, and these others half.
-for name, ems in [("どのような方法で回答しましたか" * 5, 1), ("household_income_" * 8, 0.5)]:
-    picture = draw([name, "b"], [("x", "y"), ("z", "")] * 20, [])
-    assert picture.heading.replace(" ", "").count(name) == 2, picture.heading
-    for line in picture.heading_lines:
-        width = sum(letter in name for letter in line.text) * ems * float(line.attributes["font-size"])
-        assert line.start[0] + width <= picture.page.end[0], line
-
-for expected in [5, 9, 16, 50]:
-    check_footnote(rng, expected)
-
-# A character that XML forbids mustn't spoil the whole picture.
-draw(["a", "b"], [("bell\x07", "\uffff"), ("x", "y")], [])
+    check_random_long_names(rng)
+check_wrapping_without_spaces()
+check_footnote(rng)
+check_forbidden_characters()
