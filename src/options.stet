@@ -1,11 +1,11 @@
 // The command line.
 import cli
 import csv
+import ./cleaning { cleaned }
 import ./column { Column }
 import ./crosstab { TileLimit }
 import ./fit { Relationship }
 import ./surprise { MinExpected }
-import ./survey { normalized }
 
 const max_search_questions = 6
 const max_search_tiles = 100_000
@@ -101,8 +101,8 @@ pub fn Options.tile_limit(self) -> TileLimit {
 pub fn Options.columns(self) -> List<Column> {
   if @questions.size < 2 { fail UsageError.too_few_questions }
   columns = @questions.map(option => match option {
-    :question(name) => Column { name: normalized(name) }
-    :whether(name) => Column { name: normalized(name), only_whether: true }
+    :question(name) => Column { name: cleaned(name) }
+    :whether(name) => Column { name: cleaned(name), only_whether: true }
   })
 
   for column in columns {
@@ -120,7 +120,7 @@ pub fn Options.relationships(self, columns: [Column]) -> List<Relationship> {
     rows = csv.rows(text, ',') catch _ { fail UsageError.bad_relationship(text) }
     [names] = rows else fail UsageError.bad_relationship(text)
     var questions = List<Int>()
-    for name in names.map(each => normalized(each)) {
+    for name in names.map(each => cleaned(each)) {
       question =
         columns.find_where(column => column.name == name) else fail UsageError.not_a_question(name)
       questions.push_unique(question)

@@ -1,7 +1,7 @@
 // Reads responses from CSV, which has a header and then a row for each response.
 import csv
-import unicode
 import ./answer { Answer }
+import ./cleaning { cleaned }
 import ./column { Column }
 import ./crosstab { Tally }
 
@@ -24,43 +24,6 @@ pub SurveyError is Shown {
       :repeated_header(line) => "line {line}: this line repeats the header"
     }
   }
-}
-
-// Returns the form in which names and answers are compared. Two forms may space their words or
-// encode an accent differently, and that shouldn't make two categories that look alike.
-pub fn normalized(text: Str) -> Text {
-  trimmed = unicode.trim(text)
-  if is_plainly_spaced(trimmed) { return composed(trimmed) }
-  var visible = ""
-  for char in trimmed.chars {
-    if not is_dropped(char) { visible.push_char(char) }
-  }
-
-  composed(unicode.words(visible).join(" "))
-}
-
-// A zero-width space, a byte order mark, or a mark that sets the direction of text.
-fn is_dropped(char: Char) -> Bool {
-  char is '\u{200b}' | '\u{feff}'
-    or char is '\u{61c}' | '\u{200e}' | '\u{200f}'
-    or char is '\u{202a}'..='\u{202e}' | '\u{2066}'..='\u{2069}'
-}
-
-// Whether a trimmed text has no mark to drop, and no white space but single spaces. Nearly every
-// cell is like that, and checking one is much quicker than rebuilding it.
-fn is_plainly_spaced(text: Str) -> Bool {
-  var previous: Char = ' '
-  for char in text.chars {
-    if is_dropped(char) { return false }
-    if char.is_space() and (char != ' ' or previous == ' ') { return false }
-    previous = char
-  }
-
-  true
-}
-
-fn composed(text: Str) -> Text {
-  if text.is_ascii() { text } else { unicode.nfc(text) }
 }
 
 // Counts every row. A cell is a skip if it's blank, or one of `skip_codes`.
@@ -162,7 +125,7 @@ spec fn is_tally_of(tally: Tally, form: Form, rows: [List<Text>]) -> Bool {
 }
 
 spec fn reads_alike(row: [Text], other: [Text]) -> Bool {
-  row.size == other.size and every at, cell in row { normalized(cell) == normalized(other[at]) }
+  row.size == other.size and every at, cell in row { cleaned(cell) == cleaned(other[at]) }
 }
 
 // How to read a row, given the header.
@@ -174,36 +137,36 @@ fn Form.new(header_row: [Text], columns: [Column], skip_codes: [Text]) -> Form {
     result.columns == columns
       and result.places.size == columns.size
       and every at, place in result.places {
-        normalized(header_row[place]) == normalized(columns[at].name)
+        cleaned(header_row[place]) == cleaned(columns[at].name)
       }
   }
 
   claim if succeeds {
     result.skip_codes.size == skip_codes.size
-      and every at, code in skip_codes { result.skip_codes[at] == normalized(code) }
+      and every at, code in skip_codes { result.skip_codes[at] == cleaned(code) }
   }
 
   claim if succeeds {
     result.header.size == header_row.size
-      and every at, name in header_row { result.header[at] == normalized(name) }
+      and every at, name in header_row { result.header[at] == cleaned(name) }
   }
 
-  header = header_row.map(name => normalized(name))
+  header = header_row.map(name => cleaned(name))
   Form {
     header,
     columns,
     places: columns.map(column => place_in(header, column.name)),
-    skip_codes: skip_codes.map(code => normalized(code)),
+    skip_codes: skip_codes.map(code => cleaned(code)),
   }
 }
 
 fn Form.is_header(self, row: [Text]) -> Bool {
   claim result
-    == (row.size == @header.size and every at, cell in row { normalized(cell) == @header[at] })
+    == (row.size == @header.size and every at, cell in row { cleaned(cell) == @header[at] })
 
   if row.size != @header.size { return false }
   for at, cell in row {
-    if normalized(cell) != @header[at] { return false }
+    if cleaned(cell) != @header[at] { return false }
   }
 
   true
@@ -213,12 +176,12 @@ fn Form.response_in(self, row: [Text]) -> List<Answer> {
   // Each answer comes from its own column's cell.
   claim result.size == @columns.size
   claim every at, answer in result {
-    answer == answer_in(normalized(row[@places[at]]), @columns[at], @skip_codes)
+    answer == answer_in(cleaned(row[@places[at]]), @columns[at], @skip_codes)
   }
 
   List.filled_by(
     @columns.size,
-    at => answer_in(normalized(row[@places[at]]), @columns[at], @skip_codes),
+    at => answer_in(cleaned(row[@places[at]]), @columns[at], @skip_codes),
   )
 }
 
@@ -230,8 +193,8 @@ fn separator_for(text: Str, columns: [Column]) -> csv.Separator {
   for separator in candidates {
     // A quoted name is malformed with a wrong separator.
     row = first_row_from(text, 1, separator) else continue
-    header = row.map(name => normalized(name))
-    if columns.all(column => header.has(normalized(column.name))) { return separator }
+    header = row.map(name => cleaned(name))
+    if columns.all(column => header.has(cleaned(column.name))) { return separator }
   }
 
   guess
@@ -241,10 +204,10 @@ fn place_in(header: [Text], name: Str) -> Int {
   // It's the only column that has this name.
   claim if succeeds {
     0 <= result < header.size
-      and every at, each in header { (each == normalized(name)) == (at == result) }
+      and every at, each in header { (each == cleaned(name)) == (at == result) }
   }
 
-  wanted = normalized(name)
+  wanted = cleaned(name)
   if header.count(each => each == wanted) > 1 { fail SurveyError.repeated_column(name) }
   header.find(wanted) else fail SurveyError.unknown_column(name, header)
 }
