@@ -7,7 +7,7 @@ import ./grid { AnswerCount, Grid }
 pub fn grid_of(sizes: [AnswerCount]) -> Grid { Grid.of(sizes) else panic("a test's grid is small") }
 
 // Returns a tally of these questions that has no responses yet.
-pub fn empty_tally(names: [Text]) -> Tally { Tally(names.map(name => Column { name })) }
+pub fn empty_tally(names: [Text]) -> Tally { Tally(names.map(name => Column(name))) }
 
 // Returns the crosstab of a survey that has these counts, in the order of the table.
 pub fn crosstab_with(sizes: [AnswerCount], counts: [Int]) -> Crosstab {

@@ -101,8 +101,8 @@ pub fn Options.tile_limit(self) -> TileLimit {
 pub fn Options.columns(self) -> List<Column> {
   if @questions.size < 2 { fail UsageError.too_few_questions }
   columns = @questions.map(option => match option {
-    :question(name) => Column { name: cleaned(name) }
-    :whether(name) => Column { name: cleaned(name), only_whether: true }
+    :question(name) => Column(name)
+    :whether(name) => Column(name, only_whether: true)
   })
 
   for column in columns {

@@ -128,7 +128,7 @@ spec fn reads_alike(row: [Text], other: [Text]) -> Bool {
   row.size == other.size and every at, cell in row { cleaned(cell) == cleaned(other[at]) }
 }
 
-// How to read a row, given the header.
+// How to read a row, given the header. All the text in it has been cleaned.
 data Form { header: List<Text>, columns: List<Column>, places: List<Int>, skip_codes: List<Text> }
 
 fn Form.new(header_row: [Text], columns: [Column], skip_codes: [Text]) -> Form {
@@ -136,9 +136,7 @@ fn Form.new(header_row: [Text], columns: [Column], skip_codes: [Text]) -> Form {
   claim if succeeds {
     result.columns == columns
       and result.places.size == columns.size
-      and every at, place in result.places {
-        cleaned(header_row[place]) == cleaned(columns[at].name)
-      }
+      and every at, place in result.places { cleaned(header_row[place]) == columns[at].name }
   }
 
   claim if succeeds {
@@ -155,7 +153,7 @@ fn Form.new(header_row: [Text], columns: [Column], skip_codes: [Text]) -> Form {
   Form {
     header,
     columns,
-    places: columns.map(column => place_in(header, column.name)),
+    places: columns.map(column => place_in(header, column)),
     skip_codes: skip_codes.map(code => cleaned(code)),
   }
 }
@@ -194,22 +192,23 @@ fn separator_for(text: Str, columns: [Column]) -> csv.Separator {
     // A quoted name is malformed with a wrong separator.
     row = first_row_from(text, 1, separator) else continue
     header = row.map(name => cleaned(name))
-    if columns.all(column => header.has(cleaned(column.name))) { return separator }
+    if columns.all(column => header.has(column.name)) { return separator }
   }
 
   guess
 }
 
-fn place_in(header: [Text], name: Str) -> Int {
+// `header` has been cleaned.
+fn place_in(header: [Text], column: Column) -> Int {
   // It's the only column that has this name.
   claim if succeeds {
     0 <= result < header.size
-      and every at, each in header { (each == cleaned(name)) == (at == result) }
+      and every at, each in header { (each == column.name) == (at == result) }
   }
 
-  wanted = cleaned(name)
-  if header.count(each => each == wanted) > 1 { fail SurveyError.repeated_column(name) }
-  header.find(wanted) else fail SurveyError.unknown_column(name, header)
+  name = column.name
+  if header.count(each => each == name) > 1 { fail SurveyError.repeated_column(name) }
+  header.find(name) else fail SurveyError.unknown_column(name, header)
 }
 
 fn answer_in(take cell: Text, column: Column, skip_codes: [Text]) -> Answer {

@@ -1,4 +1,4 @@
-const both: List<Column> = [Column { name: "a" }, Column { name: "b" }]
+const both: List<Column> = [Column("a"), Column("b")]
 
 fn rows_of(tally: Tally) -> List<Text> {
   tally.counts.map((response, count) => {
@@ -20,7 +20,7 @@ test "only the codes that are named count as skips" {
 }
 
 test "a question can be reduced to whether it was answered" {
-  columns: List<Column> = [Column { name: "b", only_whether: true }, Column { name: "a" }]
+  columns: List<Column> = [Column("b", only_whether: true), Column("a")]
   text = "a,b\nx,1\nx,2\nx,\nx,NA\n"
   expect rows_of(read(text, columns, ["NA"])) == ["answered x: 2", "- x: 2"]
 }
@@ -67,6 +67,11 @@ test "answers are counted by their words, however they're spaced" (cells: List<L
   for response, count in tally.counts { expect wanted.get(response) == count }
 }
 
+test "a column's name is cleaned, as the header's is" {
+  tally = read("a\u{200e},b\u{a0}c\n1,2\n", [Column(" a"), Column("\u{200f}b  c")], [])
+  expect tally.columns.map(column => column.name) == ["a", "b c"]
+}
+
 test "a name may be repeated only among the columns that aren't counted" {
   expect read("a,other,b,other\n1,2,3,4\n", both, []).responses == 1
   expect read("a,b,a\n1,2,3\n", both, []) fails SurveyError.repeated_column("a")
@@ -81,7 +86,7 @@ test "damaged input is refused, and no row is left out" {
 }
 
 test "commas in a question don't hide the file's separator" {
-  columns: List<Column> = [Column { name: "age" }, Column { name: "pay, gross, a year" }]
+  columns: List<Column> = [Column("age"), Column("pay, gross, a year")]
   text = "age;pay, gross, a year\n3;10,5\n3;10,5\n".replace(";", each(";", "\t", "|"))
   expect rows_of(read(text, columns, [])) == ["3 10,5: 2"]
 }
