@@ -1,5 +1,6 @@
 // Works out the expected counts, by iterative proportional fitting.
 import ./grid { Grid }
+import ./grouping { Grouping }
 
 // The positions of some questions that may depend on each other in any way.
 pub type Relationship = List<Int>
@@ -29,7 +30,7 @@ const loose_tolerance = 1e-3
 // Returns how many rounds to hold out for the tight tolerance. Most creeping fits reach it within
 // twice `creeping_rounds`. A small table's rounds are cheap, so it gets up to half a second more.
 fn patience_for(margins: [Margin]) -> Int {
-  work_per_round = margins.sum(margin => margin.group_of_cell.size)
+  work_per_round = margins.sum(margin => margin.grouping.group_of_cell.size)
   min(2 * creeping_rounds + 50_000_000 / work_per_round, max_rounds / 10)
 }
 
@@ -48,7 +49,7 @@ fn margins_for(grid: Grid, counts: [Size], accepted: [Relationship]) -> List<Mar
   // Each accepted relationship has its margin. So does each other question, and there are no more.
   claim result.size == with_single_questions(accepted, grid.sizes.size).size
   claim every at, relationship in with_single_questions(accepted, grid.sizes.size) {
-    result[at].groups_by(grid, relationship)
+    result[at].grouping.groups_by(grid, relationship)
   }
 
   observed = counts.map(count => F64(count))
@@ -123,40 +124,21 @@ fn with_single_questions(accepted: [Relationship], question_count: Int) -> List<
   relationships
 }
 
-// Groups the cells that have the same answers to one relationship's questions.
-pub type Margin { pub readonly group_of_cell: List<Int>, pub readonly targets: List<F64> }
+// The totals that the fit has to match for one relationship, with a target for each group of cells.
+type Margin { grouping: Grouping, targets: List<F64> }
 
-// Whether two cells are in one group exactly when they answer the relationship's questions alike.
-spec fn Margin.groups_by(self, grid: Grid, relationship: Relationship) -> Bool {
-  @group_of_cell.size == grid.cell_count and every a, group in @group_of_cell {
-    every b, other in @group_of_cell {
-      (group == other)
-        == relationship.all(question => grid.position(a, question) == grid.position(b, question))
-    }
-  }
-}
+fn Margin.new(grid: Grid, relationship: Relationship, observed: [F64]) -> Margin {
+  claim result.grouping.groups_by(grid, relationship)
 
-pub fn Margin.new(grid: Grid, relationship: Relationship, observed: [F64]) -> Margin {
-  claim result.groups_by(grid, relationship)
-
-  groups = grid.only(relationship)
-  group_of_cell = List.filled_by(grid.cell_count, cell => {
-    groups.cell(relationship.map(question => grid.position(cell, question)))
-  })
-
-  Margin { group_of_cell, targets: group_totals(observed, group_of_cell, groups.cell_count) }
-}
-
-fn group_totals(values: [F64], group_of_cell: [Int], group_count: Size) -> List<F64> {
-  var totals = List.filled(group_count, 0.0)
-  for cell, value in values { totals[group_of_cell[cell]] += value }
-  totals
+  grouping = Grouping(grid, relationship)
+  targets = grouping.totals(observed)
+  Margin { grouping, targets }
 }
 
 // Adding up many cells can lose more to rounding than the tolerance, and no more rounds would mend
 // that. So it's forgiven, up to the loose tolerance.
 fn Margin.is_met_by(self, expected: [F64], tolerance: F64) -> Bool {
-  for group, total in group_totals(expected, @group_of_cell, @targets.size) {
+  for group, total in @grouping.totals(expected) {
     target = @targets[group]
     miss = (total - target).abs()
     is_rounding = miss <= target * F64(expected.size) * F64.epsilon() and miss <= loose_tolerance
@@ -168,8 +150,8 @@ fn Margin.is_met_by(self, expected: [F64], tolerance: F64) -> Bool {
 
 // Scales each group's cells so that they add up to its observed total.
 fn Margin.rescale(self, edit expected: List<F64>) {
-  totals = group_totals(expected, @group_of_cell, @targets.size)
-  for cell, group in @group_of_cell {
+  totals = @grouping.totals(expected)
+  for cell, group in @grouping.group_of_cell {
     target = @targets[group]
     expected[cell] = if target == 0.0 { 0.0 } else { expected[cell] * target / totals[group] }
   }

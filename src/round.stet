@@ -2,7 +2,8 @@
 import ./candidates { is_new }
 import ./chi_squared
 import ./crosstab { Crosstab }
-import ./fit { Margin, Relationship }
+import ./fit { Relationship }
+import ./grouping { Grouping }
 import ./surprise { MinExpected, Tile }
 
 // The judged candidates of a round share this chance of a false finding.
@@ -105,10 +106,10 @@ fn combinations_of(
   expected: [F64],
   min_expected: MinExpected,
 ) -> List<Tile> {
-  margin = Margin(crosstab.grid, questions, expected)
-  var counts = List.filled(margin.targets.size, Size(0))
-  for cell, group in margin.group_of_cell { counts[group] += crosstab.counts[cell] }
-  surprise.judge(counts, margin.targets, min_expected)
+  grouping = Grouping(crosstab.grid, questions)
+  var counts = List.filled(grouping.group_count, Size(0))
+  for cell, group in grouping.group_of_cell { counts[group] += crosstab.counts[cell] }
+  surprise.judge(counts, grouping.totals(expected), min_expected)
 }
 
 // A skip under --whether stays, since it's the very thing that's being asked about.
