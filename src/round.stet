@@ -4,6 +4,7 @@ import ./chi_squared
 import ./crosstab { Crosstab }
 import ./fit { Relationship }
 import ./grouping { Grouping }
+import ./ranking { first_largest }
 import ./surprise { MinExpected, Tile }
 
 // The judged candidates of a round share this chance of a false finding.
@@ -77,7 +78,7 @@ pub fn winner(trials: [Trial]) -> Int? {
   claim if result is some(at) { 0 <= at < trials.size and passes(trials[at], trials) }
 
   p_limit = significance / F64(trials.count(trial => trial.evidence is not none))
-  surprise.first_largest(
+  first_largest(
     trials,
     trial => trial.evidence is some(evidence) and evidence.p < p_limit,
     trial => trial.evidence?.gain else panic("only a judged candidate passes"),

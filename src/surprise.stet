@@ -1,4 +1,5 @@
 // Compares each count with its expected count, and decides which ones are surprises.
+import ./ranking { first_largest }
 
 // The smallest expected count that is judged. Below 1, a single response could be a surprise.
 pub type MinExpected = F64 where it >= 1.0, "must be at least 1"
@@ -95,10 +96,6 @@ pub fn judge(counts: [Size], expected: [F64], min_expected: MinExpected) -> List
   List.filled_by(counts.size, cell => Tile(counts[cell], expected[cell].round_to(6), min_expected))
 }
 
-// Rounding an expected count moves a surprise's residual by up to half of this share of it. So two
-// that are this close are equally strong.
-const tie_margin = 1e-6
-
 // Returns the cell of the surprise with the largest residual, either way. Of equals, it's the
 // first.
 pub fn strongest(tiles: [Tile]) -> Int? {
@@ -136,23 +133,4 @@ pub fn most_worth_a_look(tiles: [Tile]) -> Int? {
   claim if result is some(cell) { 0 <= cell < tiles.size and tiles[cell].is_worth_a_look() }
 
   first_largest(tiles, tile => tile.is_worth_a_look(), tile => tile.excess())
-}
-
-// Returns the position of the strongest item that's a candidate. Of equals, it's the first.
-pub inline fn first_largest<T>(
-  items: [T],
-  is_candidate: fn(T) -> Bool,
-  strength_of: fn(T) -> F64,
-) -> Int? {
-  var best: Int? = none, best_strength = 0.0
-  for at, item in items {
-    if not is_candidate(item) { continue }
-    strength = strength_of(item)
-    if best is none or strength > best_strength * (1.0 + tie_margin) {
-      best = at
-      best_strength = strength
-    }
-  }
-
-  best
 }
