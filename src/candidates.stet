@@ -1,5 +1,5 @@
 // Lists the relationships that a round of the search may test.
-import ./fit { Relationship }
+import ./fit { Relationship, is_within_any }
 import ./grid { Grid }
 
 // Returns the smallest sets of questions that aren't accepted yet. They're ordered by size, and
@@ -24,16 +24,6 @@ pub spec fn is_new(questions: [Int], accepted: [Relationship]) -> Bool {
   }
 }
 
-// Returns the relationships that aren't within any other, once each and sorted.
-pub fn largest_sets(accepted: [Relationship]) -> List<Relationship> {
-  var kept = List<Relationship>()
-  for set in accepted.sorted_by(each => -each.size) {
-    if not is_accepted(set, kept) { kept.push(set.sorted()) }
-  }
-
-  kept.sorted()
-}
-
 // Returns the sets that add one later question to this one, if it has more than one category.
 fn with_one_more(grid: Grid, set: Relationship) -> List<Relationship> {
   var larger = List<Relationship>()
@@ -45,11 +35,7 @@ fn with_one_more(grid: Grid, set: Relationship) -> List<Relationship> {
 }
 
 fn is_candidate(set: [Int], accepted: [Relationship]) -> Bool {
-  if set.size < 2 or is_accepted(set, accepted) { return false }
+  if set.size < 2 or is_within_any(set, accepted) { return false }
   set.size == 2
-    or set.all(dropped => is_accepted(set.filter(question => question != dropped), accepted))
-}
-
-fn is_accepted(set: [Int], accepted: [Relationship]) -> Bool {
-  accepted.any(relationship => set.all(question => relationship.has(question)))
+    or set.all(dropped => is_within_any(set.filter(question => question != dropped), accepted))
 }

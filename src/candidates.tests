@@ -26,9 +26,3 @@ test "a question with a single category is in no candidate" {
   expect listed([2, 1, 2], [[0, 1], [1, 2], [0, 2]]).is_empty()
   expect listed([1, 5], []).is_empty()
 }
-
-test "the largest sets are the same however the relationships are given" {
-  accepted: List<Relationship> = [[3, 1], [1, 0], [2], [2, 0, 1], [1, 3], [4]]
-  expect largest_sets(accepted) == [[0, 1, 2], [1, 3], [4]]
-  expect largest_sets(accepted.reversed()) == [[0, 1, 2], [1, 3], [4]]
-}

@@ -109,6 +109,22 @@ fn rescaled_both_ways(margins: [Margin], expected: [F64]) -> List<F64> {
   rescaled
 }
 
+// Returns the relationships that aren't within any other, once each and sorted. Their totals imply
+// the others', so a fit of just these assumes the same, with fewer margins.
+pub fn largest_sets(accepted: [Relationship]) -> List<Relationship> {
+  var kept = List<Relationship>()
+  for set in accepted.sorted_by(each => -each.size) {
+    if not is_within_any(set, kept) { kept.push(set.sorted()) }
+  }
+
+  kept.sorted()
+}
+
+// Whether one of the relationships has all of these questions.
+pub fn is_within_any(questions: [Int], relationships: [Relationship]) -> Bool {
+  relationships.any(relationship => questions.all(question => relationship.has(question)))
+}
+
 // Adds a relationship for each question that's in none, so that its own totals are kept.
 fn with_single_questions(accepted: [Relationship], question_count: Int) -> List<Relationship> {
   // Every relationship is kept, every question is in one, and what's added relates nothing.

@@ -206,3 +206,9 @@ test "a model that has a formula takes one round, however many cells and respons
   // The second round only sees that the totals are met.
   expect settle(margins, grid.cell_count, patience: 2, round_limit: 2) succeeds
 }
+
+test "the largest sets are the same however the relationships are given" {
+  accepted: List<Relationship> = [[3, 1], [1, 0], [2], [2, 0, 1], [1, 3], [4]]
+  expect largest_sets(accepted) == [[0, 1, 2], [1, 3], [4]]
+  expect largest_sets(accepted.reversed()) == [[0, 1, 2], [1, 3], [4]]
+}

@@ -93,7 +93,7 @@ spec fn passes(trial: Trial, round: [Trial]) -> Bool {
 // A search fits hundreds of times, and late in it most of what's accepted is within something
 // larger, so that's left out. The rest is sorted, so that the order of --accept can't move a fit.
 fn expected_under(crosstab: Crosstab, accepted: [Relationship]) -> List<F64> {
-  fit.expected_counts(crosstab.grid, crosstab.counts, candidates.largest_sets(accepted))
+  fit.expected_counts(crosstab.grid, crosstab.counts, fit.largest_sets(accepted))
 }
 
 fn expected_with(crosstab: Crosstab, accepted: [Relationship], added: Relationship) -> List<F64> {
