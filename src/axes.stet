@@ -7,16 +7,16 @@ import ./marks { px }
 import ./wording
 
 const label_size = 12.0
-const heading_size = 13.0
+const question_size = 13.0
 const line_height = 14.0
 const label_spacing = 8.0
 const longest_label = 36  // In columns. A tile's tooltip has its answers in full.
-const longest_heading = 64
+const longest_question = 64
 
 // How far each part of a band is from its inner edge.
 const bracket_at = 8.0
 const labels_at = 18.0
-const heading_room = 22.0
+const question_room = 22.0
 
 pub data Axes {
   svg: Html,
@@ -27,14 +27,15 @@ pub fn Axes.room_on(self, side: Side) -> F64 { @room[Int(side)] }
 
 // Where a side has several bands, the later split is nearer to the tiles.
 pub fn draw(layout: Layout, questions: [Question]) -> Axes {
-  headings = shortened(questions.map(question => question.column.name), longest_heading)
+  question_names = shortened(questions.map(question => question.column.name), longest_question)
   var parts = List<Html>(), room = [0.0; 4]
   for split in reverse layout.splits {
     band = Band { side: split.side, layout, offset: room[Int(split.side)] }
     (labels, thickness) = band.labels(split, questions[split.question])
     parts.push(labels)
-    parts.push(band.heading(headings[split.question], out: thickness + heading_room / 2.0))
-    room[Int(split.side)] += thickness + heading_room
+    name = question_names[split.question]
+    parts.push(band.question_name(name, out: thickness + question_room / 2.0))
+    room[Int(split.side)] += thickness + question_room
   }
 
   Axes { svg: "<g id='axes' fill='#33322e'>\n{parts}</g>", room }
@@ -58,11 +59,11 @@ fn Band.point(self, along: F64, out: F64) -> Text {
   "{px(x)} {px(y)}"
 }
 
-// A heading that's longer than its side shrinks to fit.
-fn Band.heading(self, text: Str, out: F64) -> Html {
+// A name that's longer than its side shrinks to fit.
+fn Band.question_name(self, text: Str, out: F64) -> Html {
   turn = if @side.is_across { 0 } else if @side.is_far { 90 } else { -90 }
   place = "translate({@point(@length() / 2.0, out)}) rotate({turn})"
-  size = min(heading_size, @length() / text_width(text, bold_widening))
+  size = min(question_size, @length() / text_width(text, bold_widening))
   "<text transform='{place}' dy='0.35em' text-anchor='middle' font-size='{px(size)}' font-weight='bold'>{text}</text>\n"
 }
 

@@ -74,7 +74,7 @@ def check(rng):
     for tooltip, base_of in itertools.product(re.findall("<title>(.*)", drawn), [lambda line: "L", bidi.own_direction]):
         check_lines([tooltip], texts, base_of)
     for band in picture.bands:
-        for label in [band.heading] + [label.text for label in band.labels]:
+        for label in [band.question_name] + [label.text for label in band.labels]:
             check_label(label.text, texts + ["(rare)"])
 
     assert not bidi.MARKS.search(run(names, rows, options + ["--table"]) + run(names, rows, options + ["--find"]))

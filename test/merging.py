@@ -44,7 +44,7 @@ def check_picture(merged, by_hand, lines):
     assert tiles(merged) == tiles(by_hand) and labels(merged) == labels(by_hand), merged.heading
     title, assumptions, *findings = (line.text for line in by_hand.heading_lines)
     assert [line.text for line in merged.heading_lines] == [title, assumptions, *lines, *findings], merged.heading
-    assert all(merged.heading_bottom + 12 < band.heading.start[1] for band in merged.bands)
+    assert all(merged.heading_bottom + 12 < band.question_name.start[1] for band in merged.bands)
 
 
 def check(rng):

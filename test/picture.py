@@ -61,7 +61,7 @@ def check_nothing_is_hidden(picture):
         assert svg.surrounds(picture.page, mark), mark
     for a, b in itertools.combinations(marks, 2):
         assert svg.are_apart(a, b), (a, b)
-    assert all(picture.heading_bottom + 12 < band.heading.start[1] for band in picture.bands)
+    assert all(picture.heading_bottom + 12 < band.question_name.start[1] for band in picture.bands)
 
 
 def check_splits(tiles, order, axis=0):
@@ -112,7 +112,7 @@ def check_band(picture, band, order, depth):
         assert bracket[0][axis] - 0.02 <= start and end <= bracket[1][axis] + 0.02, text
         assert abs(leader[0][axis] - (bracket[0][axis] + bracket[1][axis]) / 2) < 0.02, text
         assert leader[1][axis] == text.start[axis], text
-        steps_out = [outward * point[across] for point in (bracket[0], leader[1], text.start, band.heading.start)]
+        steps_out = [outward * point[across] for point in (bracket[0], leader[1], text.start, band.question_name.start)]
         assert edge < steps_out[0] and steps_out == sorted(steps_out), text
         assert svg.surrounds(picture.page, text), text
     for before, after in zip(band.labels, band.labels[1:]):
@@ -122,14 +122,14 @@ def check_band(picture, band, order, depth):
 
 def check_labels(picture, order):
     """The splits are named on top, left, bottom, right and so on, with the later ones further in."""
-    bands = {band.heading.text: band for band in picture.bands}
+    bands = {band.question_name.text: band for band in picture.bands}
     assert sorted(bands) == sorted(order) and len(picture.bands) == len(order), bands
     for depth, question in enumerate(order):
-        assert svg.surrounds(picture.page, bands[question].heading), question
+        assert svg.surrounds(picture.page, bands[question].question_name), question
         check_band(picture, bands[question], order, depth)
     for depth, (outer, inner) in enumerate(zip(order, order[4:])):
         across, outward = 1 - depth % 2, 1 if depth % 4 >= 2 else -1
-        assert outward * bands[inner].heading.start[across] < outward * bands[outer].labels[0].bracket[0][across]
+        assert outward * bands[inner].question_name.start[across] < outward * bands[outer].labels[0].bracket[0][across]
 
 
 def check_findings(picture, strongest, worth_a_look):
@@ -246,7 +246,8 @@ def check_names_that_start_alike():
     answers = ["I completed the questionnaire myself " + way for way in ("online", "on paper")]
     picture = draw([stem + "[Price]", stem + "[Speed]"], [(answer, "y") for answer in answers], [])
     left, top = picture.bands
-    assert top.heading.text.endswith("[Price]") and left.heading.text.endswith("[Speed]"), top.heading.text
+    assert top.question_name.text.endswith("[Price]"), top.question_name
+    assert left.question_name.text.endswith("[Speed]"), left.question_name
     assert [label.text.text[-6:] for label in top.labels] == [" paper", "online"]
 
 
@@ -267,12 +268,13 @@ def check_random_long_names(rng):
     header, answers = names(2), names(rng.randint(2, 8))
     picture = draw(header, [(answer, "y") for answer in answers], [])
     left, top = picture.bands
-    check_texts([top.heading.text, left.heading.text], header, 64)
+    check_texts([top.question_name.text, left.question_name.text], header, 64)
     check_texts([label.text.text for label in top.labels], answers, 36)
 
-    # Even at half an em for each letter, a heading that's longer than this would leave its side.
+    # Even at half an em for each letter, a name that's longer than this would leave its side.
     start, end = extent(picture.tiles, 1)
-    assert len(left.heading.text) * float(left.heading.attributes["font-size"]) / 2 <= end - start, left.heading
+    name = left.question_name
+    assert len(name.text) * float(name.attributes["font-size"]) / 2 <= end - start, name
 
 
 def check_wrapping_without_spaces():

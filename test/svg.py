@@ -8,7 +8,7 @@ Shape = collections.namedtuple("Shape", "tag start end text attributes children"
 Tile = collections.namedtuple("Tile", "answers numbers verdict mark label")
 # A line leads from an answer's bracket to its text. Each is a pair of points.
 Label = collections.namedtuple("Label", "bracket leader text")
-Band = collections.namedtuple("Band", "heading labels")
+Band = collections.namedtuple("Band", "question_name labels")
 
 
 def numbers_in(text):
@@ -91,6 +91,6 @@ class Picture:
         ]
         self.footnote = legend.children[-1].text
         self.bands = [
-            Band(heading, [label_of(path, text) for path, text in pairs(labels.children)])
-            for labels, heading in pairs(parts["axes"].children)
+            Band(question_name, [label_of(path, text) for path, text in pairs(labels.children)])
+            for labels, question_name in pairs(parts["axes"].children)
         ]
