@@ -1,4 +1,4 @@
-// Everything that's been found out about the responses, which is all that an output may show.
+// Everything that's known about the tiles, which is all that the picture or the table may show.
 import ./crosstab { Crosstab }
 import ./fit { Relationship }
 import ./order

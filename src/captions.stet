@@ -30,7 +30,7 @@ pub fn heading(analysis: Analysis, order: [Int], width: F64) -> Stack {
   stack.add_text(wording.assumptions(analysis), 13.0, color: "#6b6962")
   for line in wording.merges(analysis.crosstab) { stack.add_text(line, 13.0, color: "#6b6962") }
   stack.height += 6.0
-  stack.add_text(wording.finding(analysis, order), 14.0)
+  stack.add_text(wording.strongest_surprise(analysis, order), 14.0)
   if wording.worth_a_look(analysis, order) is some(text) { stack.add_text(text, 14.0) }
   stack
 }

@@ -81,7 +81,8 @@ pub fn merges(crosstab: Crosstab) -> List<Text> {
   lines
 }
 
-pub fn finding(analysis: Analysis, order: [Int]) -> Text {
+// Describes the strongest surprise, or says why there's none.
+pub fn strongest_surprise(analysis: Analysis, order: [Int]) -> Text {
   if surprise.strongest(analysis.tiles) is some(cell) {
     place = combination(analysis.crosstab, order, cell)
     return "Strongest surprise, outlined — {place}\n{numbers(analysis, cell)}"

@@ -42,8 +42,9 @@ def labels(picture):
 
 def check_picture(merged, by_hand, lines):
     assert tiles(merged) == tiles(by_hand) and labels(merged) == labels(by_hand), merged.heading
-    title, assumptions, *findings = (line.text for line in by_hand.heading_lines)
-    assert [line.text for line in merged.heading_lines] == [title, assumptions, *lines, *findings], merged.heading
+    title, assumptions, *surprise_lines = (line.text for line in by_hand.heading_lines)
+    wanted = [title, assumptions, *lines, *surprise_lines]
+    assert [line.text for line in merged.heading_lines] == wanted, merged.heading
     assert all(merged.heading_bottom + 12 < band.question_name.start[1] for band in merged.bands)
 
 

@@ -132,7 +132,7 @@ def check_labels(picture, order):
         assert outward * bands[inner].question_name.start[across] < outward * bands[outer].labels[0].bracket[0][across]
 
 
-def check_findings(picture, strongest, worth_a_look):
+def check_surprise_lines(picture, strongest, worth_a_look):
     """The heading ends with the strongest surprise, if any, and then the white tile that's most worth a look."""
 
     def described(tile):
@@ -195,7 +195,7 @@ def check_survey(names, rows):
     check_labels(picture, order)
     strongest = tiles.get(model.strongest_surprise(counts, expected))
     worth_a_look = tiles.get(model.most_worth_a_look(counts, expected))
-    check_findings(picture, strongest, worth_a_look)
+    check_surprise_lines(picture, strongest, worth_a_look)
     check_outline(picture, strongest)
     check_legend(picture)
     assert order == [names[at] for at in model.best_order(counts, expected, 5)], order

@@ -4,8 +4,8 @@ import ./helpers { expect_report, expect_table, heading_lines, survey_of, with_t
 
 const arabic = "\u{627}\u{644}\u{639}\u{631}\u{628}\u{64a}\u{629}"
 
-// Returns the lines of the heading that say what was found.
-fn findings(svg: Str) -> List<Text> { heading_lines(svg, size: 14) }
+// Returns the lines of the heading on the strongest surprise, and on a tile that's worth a look.
+fn surprise_lines(svg: Str) -> List<Text> { heading_lines(svg, size: 14) }
 
 test "the picture is split for its strongest surprise, unless the order is kept" with scenarios {
   input = survey_of("a,b,c", [("1,x,x", 20), ("1,y,y", 20), ("2,x,x", 20), ("2,y,y", 20)])
@@ -16,7 +16,7 @@ test "the picture is split for its strongest surprise, unless the order is kept"
   })
 }
 
-test "the picture says what it assumed, and what it found" with scenarios {
+test "the picture says what it assumed, and its strongest surprise" with scenarios {
   input = survey_of("a,b", [("1,x", 30), ("2,", 20)])
   with_tool(() => {
     surprising = run_command("-q a -q b", input: input).stdout
@@ -63,7 +63,7 @@ test "the heading names a white tile that's worth a look, and the table doesn't"
   expect_table("-q language -w income", input, listed)
   with_tool(() => {
     drawn = run_command("-q language -w income", input: input).stdout
-    expect findings(drawn) == [
+    expect surprise_lines(drawn) == [
       "No surprises among the tiles that could be judged.",
       "Too few expected to judge, but worth a look — language: Polish, income: (skipped)",
       "4 responses, 0.19 expected",
@@ -77,12 +77,12 @@ test "4 responses are worth a look against 0.25 expected, and not against 0.26" 
   too_close = survey_of("a,b", [("2,y", 4), ("1,x", 58)])
   options = "-q a -q b --min-expected 100"
   with_tool(() => {
-    expect findings(run_command(options, input: far_enough).stdout) == [
+    expect surprise_lines(run_command(options, input: far_enough).stdout) == [
       "Every expected count is too small to judge.",
       "Too few expected to judge, but worth a look — a: 2, b: y",
       "4 responses, 0.25 expected",
     ]
-    expect findings(run_command(options, input: too_close).stdout)
+    expect surprise_lines(run_command(options, input: too_close).stdout)
       == ["Every expected count is too small to judge."]
   })
 }
@@ -99,7 +99,7 @@ test "an Arabic answer is isolated in the picture, and left alone in the report"
   with_tool(() => {
     drawn = run_command(options, input: input).stdout
     place = "1. Language: \u{2067}{arabic}\u{2069}, 2. Age: 18-24"
-    expect findings(drawn)[0] == "Strongest surprise, outlined — {place}"
+    expect surprise_lines(drawn)[0] == "Strongest surprise, outlined — {place}"
     expect drawn.contains("<title>{place}\n")
   })
 }
