@@ -141,7 +141,8 @@ fn with_single_questions(accepted: [Relationship], question_count: Int) -> List<
 }
 
 // The totals that the fit has to match for one relationship, with a target for each group of cells.
-type Margin { grouping: Grouping, targets: List<F64> }
+// The compiler needs the `where` to vectorize `rescale`.
+type Margin { grouping: Grouping, targets: List<F64> } where targets.size == grouping.group_count
 
 fn Margin.new(grid: Grid, relationship: Relationship, observed: [F64]) -> Margin {
   claim result.grouping.groups_by(grid, relationship)

@@ -27,6 +27,8 @@ pub fn Grouping.new(grid: Grid, questions: [Int]) -> Grouping {
 
 // Given a value for each cell, returns the total for each group.
 pub fn Grouping.totals(self, values: [F64]) -> List<F64> {
+  claim result.size == @group_count
+
   var totals = List.filled(@group_count, 0.0)
   for cell, value in values { totals[@group_of_cell[cell]] += value }
   totals
