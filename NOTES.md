@@ -27,11 +27,8 @@ None.
 These are the rules that neither SPEC.md nor README.md gives.
 
 ### Input and options
-- Cells may be separated by commas, semicolons, tabs or bars. A blank line isn't a response, but a row of
-  blank cells is. A row with too few or too many cells stops the run, and so does having no responses.
 - Two columns whose names are the same once they're cleaned stop the run, if that name is a question.
-- `--accept` is a row of CSV, so a name with a comma or a line break in it goes in double quotes.
-- `--out` may not be the input file, even as `< FILE`. Which file feeds a pipe can't be known.
+- Which file feeds a pipe can't be known, so `--out` may replace it.
 - The COUNT of `--merge-under` is written in digits, and has no upper limit.
 
 ### Categories
@@ -43,7 +40,7 @@ These are the rules that neither SPEC.md nor README.md gives.
 - An answer's numbers are read before its accents are dropped, so an accent between two digits parts two numbers.
 
 ### Expected counts and surprises
-- A surprise is judged by its Pearson residual, and nothing corrects for the number of tiles.
+- When tiles are judged, nothing corrects for how many there are.
 - The fit matches each accepted total to a hundred-millionth of a response, or in a very large table as
   closely as its sums allow. Empty combinations can make that slow, so after 2,000 rounds, or up to 100,000
   for a small table, it settles for a thousandth. A tile that's exactly on a limit, such as 5 expected, may
@@ -71,12 +68,9 @@ These are the rules that neither SPEC.md nor README.md gives.
   order is the one given.
 - When the order is chosen, a question with a single category, even if that's `(rare)`, is split last.
 - The first split is across and is labeled on top. The next are labeled left, bottom, right, and so on.
-- An empty combination can be a surprise, if enough responses were expected there. Its marker then takes
-  the color.
 - The picture grows with the number of tiles. A label is cut at 36 columns and a question's name at 64, but
   a tooltip never is. If that would make two alike, they lose their middles instead, or else stay whole.
 - The heading's lines about `(rare)` stand below what the expected counts assume.
 - A line of the heading may break inside a name or an answer, whichever way it reads. One with no letter reads
   from left to right, unless it has a right-to-left sign such as the Arabic question mark.
 - Persian digits don't count as right-to-left text, though Arabic digits do.
-- In `--table` a skip is a blank cell, and an answer that a spreadsheet could run as a formula gets a `'`.

@@ -1,32 +1,63 @@
 # Survey Answers Mosaic
 
-`mosaic` divides a rectangle by several survey questions in turn, so that each tile's area is its number
-of responses. It shades the combinations that occur more (blue) or less (orange) often than expected,
-and writes the picture as SVG.
+This command, `mosaic`, helps a questionnaire team see which answers go together. For example, it can show
+whether skipping a question depends on language, age group, or a paper or online form.
 
-## Running it
-`stet build` writes the program to tmp/main. The made-up responses in examples/ can show whether
-skipping the income question depends on language, age and form:
+It reads the responses from a CSV file, and draws a mosaic plot as SVG. That's a rectangle which is divided by
+each question in turn, so that each combination of answers gets a tile whose area is its number of responses.
+A tile is shaded if its combination occurs much more or much less often than expected. The command can also
+list the tiles' numbers, or search for the questions that depend on each other.
 
+## Drawing a picture
+Run these from the project's top folder. The first builds the command as tmp/main, and the second draws the
+1,200 made-up responses in examples/.
+
+    stet build
     tmp/main examples/survey.csv -q language -q age -q form --whether income \
       --accept language,age,form -o tmp/mosaic.svg
 
-Open the file in a browser, and point at a tile for its numbers. The strongest surprise is outlined: 53
-English speakers of 65 and over skipped the question on paper, where about 19 were expected. A ring
-marks an empty combination, and a white tile had too few expected responses to judge.
+Each `-q` names a column to split by, and `--whether income` splits by just whether that question was answered.
+With `--accept`, the team says that it already knows that language, age and form depend on each other. The
+expected counts allow for that, and assume that nothing else is related. So what's shaded here is where
+skipping the income question depends on the other three.
 
-A white tile is *worth a look* if the square root of its count exceeds that of its expected count by 1.5 or
-more, as with 4 responses against 0.25 expected. The heading names the one with the largest excess. It stays
-white, isn't outlined, and has no say in the splitting order.
+Open tmp/mosaic.svg in a browser, and point at a tile for its numbers. The strongest surprise is outlined: 53
+English speakers of 65 and over skipped the question on paper, where about 19 were expected.
 
-The input is UTF-8 CSV, from a file or standard input, with a header and a row for each response. A row
-that repeats the header, as joining two exports leaves, stops the run. That's one in which every cell, in the
-columns that aren't split too, is the name above it once both are cleaned. If a true response looks like that,
-as it can under the header `1,2`, rename a column.
+## The input
+The input is UTF-8 CSV, from a file or standard input. It has a header that names the columns, and then a row
+for each response. The example begins like this:
 
+    language,age,form,income
+    English,40-64,online,mid
+    Spanish,18-39,online,mid
+
+Cells may be separated by commas, semicolons, tabs or bars. A blank cell is a *skip*, which is a category of its
+own. A blank line isn't a response, but a row of blank cells is.
+
+A row with too few or too many cells stops the run, and so does having no responses. A row that repeats the
+header, as joining two exports leaves, stops it too. That's one in which every cell, in the columns that aren't
+split too, is the name above it once both are [cleaned](#how-text-is-cleaned). If a true response looks like
+that, as it can under the header `1,2`, rename a column.
+
+## Reading the picture
+Each tile is judged by its *residual*, which is (count − expected) ÷ √expected.
+
+- A blue tile has more responses than expected, and an orange one has fewer. These are the *surprises*. The
+  shade is light from a residual of 2 either way, and dark from 4.
+- A gray tile has about as many as expected.
+- A white tile expects fewer than 5 responses, which is too few to judge.
+- A ring marks a combination that nobody gave. It takes the color of a surprise if it is one.
+
+The heading above the plot says what the expected counts assume, and names the strongest surprise. It may also
+name a white tile that's *worth a look*. That's one where the square root of the count exceeds that of the
+expected count by 1.5 or more, as with 4 responses against 0.25 expected. Of several, it names the one with the
+largest excess. The tile stays white, isn't outlined, and has no say in the splitting order.
+
+## Options
 | Option | What it does |
 |-|-|
-| `-q`, `--question COLUMN` | Splits by this column's answers. A blank cell is a skip, which is its own category. |
+| `-q`, `--question COLUMN` | Splits by this column's answers. |
 | `-w`, `--whether COLUMN` | Splits by just whether this column was answered. Name two or more columns in all. |
 | `-a`, `--accept A,B,…` | Accepts that these questions depend on each other, in any way. Repeat it for each relationship. With none, all are expected to be unrelated. |
 | `--skip-code TEXT` | Counts this answer, such as `NA`, as a skip too. It can be repeated. |
@@ -38,18 +69,25 @@ as it can under the header `1,2`, rename a column.
 | `--accept-found` | Runs that search, and makes the picture or `--table` as if each finding had been added by `--accept`. |
 | `-o`, `--out FILE` | Saves the output, and doesn't print it. |
 
-Once the team accepts that skipping depends on age and form, this lists what's still unexplained:
+The value of `--accept` is a row of CSV, so a name with a comma or a line break in it goes in double quotes.
+The file for `--out` may not be the input, even as `< FILE`.
+
+The command exits with 1 if the responses can't be counted, or if the *fit*, which works out the expected
+counts, doesn't settle. It exits with 2 for a wrong option, or a file that can't be read or written.
+
+## Listing the tiles' numbers
+Once the team accepts that skipping depends on age and form, this lists each tile, to show what's still
+unexplained:
 
     tmp/main examples/survey.csv -q language -q age -q form --whether income \
       --accept language,age,form --accept income,age,form --table
 
-It exits with 1 if the responses can't be counted or a fit doesn't settle, and with 2 for a wrong option
-or a file that can't be read or written. Ten million responses take about a second.
+The table begins as follows. A skip is a blank cell there too, and an answer that a spreadsheet could run as a
+formula gets a `'`.
 
-Every combination gets a tile, even an empty one, and there may be 1,000,000 at most, for the picture and
-`--table` alike. With more, as from columns of ids or free text, it exits with 1, writes nothing, and names
-the question that has the most categories (the first in `--table`, on a tie). A picture of a million tiles
-takes about 700 MB of memory, or twice that if each has its own label.
+    language,age,form,income,count,expected,residual,verdict
+    English,18-39,online,answered,165,166.13,"-0.09","as_expected"
+    English,18-39,online,,5,3.87,,not_judged
 
 ## Finding which questions depend on each other
 Single tiles can't say whether skipping depends on language, so `--find` tests whole relationships:
@@ -118,6 +156,13 @@ seldom does, `(rare)` may look just as expected. And a surprise in `(rare)` need
 - `(rare)` stands after the answers that are kept, and before the skip. It stays even if it's under COUNT itself.
 - If a question would get `(rare)` and also keep an answer that reads `(rare)`, it exits with 1, writes nothing,
   and names the question.
+
+## Limits
+Ten million responses take about a second. Every combination gets a tile, even an empty one, and there may be
+1,000,000 at most, for the picture and `--table` alike. With more, as from columns of ids or free text, the
+command exits with 1, writes nothing, and names the question that has the most categories (the first in
+`--table`, on a tie). A picture of a million tiles takes about 700 MB of memory, or twice that if each has its
+own label.
 
 ## How text is cleaned
 Answers, skip codes, and column names in the header and in options are all cleaned by one rule. The picture
