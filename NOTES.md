@@ -28,7 +28,6 @@ These are the rules that neither SPEC.md nor README.md gives.
 
 ### Input and options
 - Two columns whose names are the same once they're cleaned stop the run, if that name is a question.
-- Which file feeds a pipe can't be known, so `--out` may replace it.
 - The COUNT of `--merge-under` is written in digits, and has no upper limit.
 
 ### Categories

@@ -164,6 +164,23 @@ command exits with 1, writes nothing, and names the question that has the most c
 `--table`, on a tie). A picture of a million tiles takes about 700 MB of memory, or twice that if each has its
 own label.
 
+The command gives no warning in any of these cases.
+
+- Only an exact repeat of the header is refused. Exports that are joined need the same columns in the same
+  order, and any extra header rows must be removed, or they're counted as responses.
+- Two stray quotes can swallow the rows between them, with any separator.
+- A skip code applies to every question. So `--skip-code NA` also makes a skip of `NA` for North America.
+- A pipe hides that `--out` is the input. So `cat survey.csv | tmp/main … -o survey.csv` replaces the responses.
+- `--table` guards against formulas inside an answer too, so `TV,-radio` is written `TV,'-radio`.
+- One fit of a sparse table, in which most combinations are empty, can take a minute. That goes for the picture
+  and the table as well as a search.
+- After a merge, accepting a question no longer allows for differences within `(rare)`, which can make a false
+  finding.
+- A search's df counts combinations that a questionnaire's routing rules out, such as a sector for someone who has
+  no job. That can hide a finding.
+- Three questions aren't tried together until their pairs are accepted or found, so a search can miss a strong
+  relationship.
+
 ## How text is cleaned
 Answers, skip codes, and column names in the header and in options are all cleaned by one rule. The picture
 and `--table` show the cleaned text, and a cell with nothing left is a skip.
