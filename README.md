@@ -221,87 +221,98 @@ ways to write numbers, such as decimal commas (`0,25`) or no digit before the po
 of order.
 
 ## What's proved
-Each rule is proved of one step from the CSV to the tiles, whenever that step gives a result. It's only tested
-that the command joins the steps up, accepts good input, doesn't crash, and writes the results faithfully into
-the picture, the table and the report.
+Stet's prover has shown that the rules below hold for every input. Each is about one step on the way from the
+CSV to the tiles, whenever that step gives a result. The work between those steps is listed under
+[What's only tested](#whats-only-tested).
 
 **Reading and counting**
 - Each row below the header is one response, and the tiles' counts add up exactly to the number of them.
-  Choosing the separator is only tested.
-- A row that repeats the header is never counted: the input is refused. That no other row is taken for the
-  header, and the line number in the message, are only tested.
-- Each answer is read from below its own column's name. It's a skip exactly when it's blank or a skip code,
-  and otherwise keeps its spelling, or becomes "answered" under `--whether`. Cleaning the text first is only
-  tested.
+- A row that repeats the header is never counted, since the input is refused.
+- Each answer is read from below its own column's name. Once cleaned, it's a skip exactly when it's blank or a
+  skip code. Otherwise it keeps its spelling, or becomes "answered" under `--whether`.
 - Each response is in exactly one tile, the one with its own answers and skips after any merging, and a tile
   counts no other response. A question's categories are just those that occur, once each.
-- There are never more than 1,000,000 tiles. That up to a million are allowed, and which question a refusal
-  names, are only tested.
-- Sorting a question's answers never merges, respells or loses one. The order that it gives is only tested.
+- There are never more than 1,000,000 tiles.
+- Sorting a question's answers never merges, respells or loses one.
 
 **Merging**
-- Merging loses no response, and a response's answers stay together. An answer that at least COUNT responses
-  gave keeps its name and exactly its responses. So does a skip, however few skipped.
+- Merging loses no response, and a response's answers stay together.
+- An answer that at least COUNT responses gave keeps its name and exactly its responses. So does a skip, however
+  few skipped.
 - The answers picked for merging are just those under COUNT, in a question that has two or more of them. Such
-  a question is refused exactly when it also keeps an answer that reads `(rare)`. That all the picked answers
-  then end up in `(rare)`, where it stands, and reading COUNT, are only tested.
+  a question is refused exactly when it also keeps an answer that reads `(rare)`.
 
 **Expected counts**
-- The fit never runs forever. How soon it ends, and that it ends with expected counts, are only tested.
-- For each accepted relationship, the fit adds up together just the tiles that have the same answers to its
-  questions. Each remaining question is added up alone, so no other relationship is assumed. The arithmetic on
-  those totals is only tested.
+- The fit never runs forever.
+- For each accepted relationship, the fit groups just the tiles that have the same answers to its questions.
+  Each remaining question is grouped alone, and there are no other groups.
 
 **Shades and markers**
-- A tile whose expected count is below the minimum is never a surprise, and only a surprise is given a
-  blue or orange shade. Every other tile is judged by its own residual: 2 or more means blue and −2 or less
-  orange, dark from 4 either way. The residual's formula, and that a tile gets its own expected count from the
-  fit, are only tested.
+- A tile whose expected count is below the minimum is never a surprise, and only a surprise is given a blue or
+  orange shade.
+- Every other tile is judged by its own residual. It's blue from 2, orange from −2, and dark from 4 either way.
 - If any tiles are worth a look, one of them is picked for the heading, and otherwise none is. Such a tile stays
-  white, and is never the strongest surprise. That the pick has the largest excess is only tested.
-- A marker is chosen for each empty combination, and a box for each other one. That a box's area is its count,
-  and that a marker has none, are only tested.
+  white, and is never the strongest surprise.
+- A marker is chosen for each empty combination, and a box for each other one.
 
 **The search**
-- It never finds a relationship that's within an accepted one or an earlier finding, or that's too few to judge
-  in its round. A candidate that has enough with its skips, or without them, is always judged. Adding up the
-  expected counts that decide "too few", and picking the combinations that have no skip, are only tested.
-- Searching again, with the findings accepted in the order found, finds nothing more. That this holds in any
-  order, and for the names as the report writes them, is only tested.
-- It doesn't stop while a candidate has a p under 0.05 ÷ the number judged, and it gives no result if one of its
-  fits doesn't settle.
-- That a finding is the right one is only tested. This covers listing the candidates, choosing which
-  relationships to fit, each gain, df and p, and that each finding passed and had its round's largest gain. That
-  a search ends is also only tested.
+- A search never finds a relationship that's within an accepted one or an earlier finding, or that's too few to
+  judge in its round.
+- A candidate is always judged if enough is expected in its combinations, with the skips or without them.
+- A search doesn't stop while a candidate has a p under 0.05 ÷ the number judged, and it gives no result if one of
+  its fits doesn't settle.
+- Searching again, with the findings accepted in the order found, finds nothing more.
 
 ## What's checked on every run
 The fit compares its totals with the observed ones, and gives no expected counts until each is within a
 thousandth of a response.
 
 ## What's only tested
-- **Expected counts:** against formulas, the accepted totals, and a published fit of Berkeley's admissions.
-  Small sparse tables have to be right to six decimal places, and lopsided ones have to settle in a small
-  part of the rounds that are allowed.
-- **The whole command:** a script runs random surveys and options, and compares the table, the tooltips'
-  numbers and the stated assumptions with a plain model. Another checks that `--out` spares the input.
-- **The search:** its limits, worked examples, and the published gains for Berkeley's admissions. A script
-  compares the reports on random surveys with a plain model, gives each finding back to `--accept`, and
-  checks that `--accept-found` writes the same bytes. The p is compared with reference values up to 99,225 df.
-- **Merging:** a script recodes random surveys by a plain model, and checks that `--merge-under` gives the same
-  table, report, tiles and labels as those do, and the heading's lines.
-- **Cleaning:** every Unicode character is tried between two others, and generated answers have to be
-  counted by their words, however they're spaced and whatever direction marks they have.
-- **The picture:** a script reads the SVG back. Each tile's area is its count on one scale, no tile covers
-  another, and each has its own color and printed count. Each label stands by the tiles that have its
-  answer, the outline is on the surprise that the heading names, and the legend's colors match its words.
-  The heading names the same tile as worth a look as a model does. Cutting long names never makes two labels
-  the same. How wide the text is depends on the viewer's font, and is only roughly checked. What the footnote
-  says of chance is compared with shuffled surveys.
-- **Right-to-left text:** a script draws surveys in mixed scripts, and orders each line, tooltip and label by a
-  plain version of Unicode's bidirectional algorithm. It also checks which characters get isolate marks.
-- **The order of the answers:** against the exact values of generated numbers. A script also compares the
-  table and the picture with a model of the rule, and checks each answer's spelling and count.
-- **The splitting order:** which surprise is strongest, and that no other order of up to five questions
-  scores better.
+Everything else is only tested, on worked examples and on generated surveys. `stet test --scripts` runs the tests.
 
-NOTES.md has the choices that were made where the spec is silent.
+**The whole command.** It's only tested that the command joins the steps up, accepts good input, doesn't crash,
+and writes the results faithfully. A script runs random surveys and options, and compares the table, the
+tooltips' numbers and the stated assumptions with a plain model. Another checks that `--out` spares the input.
+
+**Reading and counting.** These jobs are only tested:
+- Text is cleaned by the rule above. Every Unicode character is tried between two others, and generated answers
+  have to be counted by their words, however they're spaced and whatever direction marks they have.
+- The right separator is chosen, no other row is taken for the header, and a message has the right line number.
+- Up to a million tiles are allowed, and a refusal names the right question.
+- The answers stand in the order given above. That's compared with the exact values of generated numbers, and a
+  script compares the table and the picture with a model of the rule.
+
+**Merging.** It's only tested that COUNT is read correctly, that all the picked answers end up in `(rare)`, and
+where that stands. A script recodes random surveys by a plain model, and checks that `--merge-under` gives the
+same table, report, tiles and labels as those do. It also checks the heading's lines.
+
+**Expected counts.** The fit's arithmetic is only tested, as are how soon it ends and that it ends with expected
+counts. They're compared with formulas, the accepted totals, and a published fit of Berkeley's admissions. Small
+sparse tables have to be right to six decimal places, and lopsided ones have to settle in a small part of the
+rounds that are allowed.
+
+**Shades and the splitting order.** It's only tested that each tile gets its own expected count from the fit, and
+that the residual's formula is right. The same goes for which surprise is strongest, which tile that's worth a
+look has the largest excess, and that no other order of up to five questions scores better.
+
+**The picture.** Everything about the drawing is only tested, by scripts that read the SVG back.
+- Each box's area is its count on one scale, a marker has no area, and no tile covers another. Each tile has its
+  own color and printed count.
+- Each label stands by the tiles that have its answer, and cutting long names never makes two labels the same.
+  How wide the text is depends on the viewer's font, and is only roughly checked.
+- The outline is on the surprise that the heading names, and the legend's colors match its words. What the
+  footnote says of chance is compared with shuffled surveys.
+- In surveys of mixed scripts, each line, tooltip and label is ordered by a plain version of Unicode's
+  bidirectional algorithm. The test also checks which characters get isolate marks.
+
+**The search.** It's only tested that a finding is the right one, and that a search ends and keeps to its limits.
+- That covers listing the candidates, adding up the expected counts that decide "too few", picking the
+  combinations that have no skip, and choosing which relationships to fit. It also covers each gain, df and p,
+  and that each finding passed and had its round's largest gain.
+- The tests use worked examples, the published gains for Berkeley's admissions, and reference values of p up to
+  99,225 df. A script compares the reports on random surveys with a plain model.
+- That a second search finds nothing more is only tested for findings that are accepted in another order, or by
+  their names as the report writes them. The script gives each finding back to `--accept`, and checks that
+  `--accept-found` writes the same bytes.
+
+NOTES.md has the rules that must always hold, and the finer ones that this page leaves out.
