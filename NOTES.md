@@ -31,8 +31,7 @@ These are the rules that neither SPEC.md nor README.md gives.
 - The COUNT of `--merge-under` is written in digits, and has no upper limit.
 
 ### Categories
-- A question's categories are the answers that occur, after any merging, so it has no skipped category if
-  nobody skipped it. A skip counts as one of them in the message about too many tiles, and so does `(rare)`.
+- In the message about too many tiles, a skip counts as one of a question's categories, and so does `(rare)`.
 - A merge needs two answers under COUNT, and a skip doesn't count as one of the two.
 - An answer that reads `(rare)` and is under COUNT is merged like any other. If several questions keep such an
   answer beside a merge, the message names the first in `--table`.

@@ -32,8 +32,8 @@ for each response. The example begins like this:
     English,40-64,online,mid
     Spanish,18-39,online,mid
 
-Cells may be separated by commas, semicolons, tabs or bars. A blank cell is a *skip*, which is a category of its
-own. A blank line isn't a response, but a row of blank cells is.
+Cells may be separated by commas, semicolons, tabs or bars. A blank cell is a *skip*. A blank line isn't a response,
+but a row of blank cells is. A question's *categories* are the answers that occur, and the skip if anyone skipped it.
 
 A row with too few or too many cells stops the run, and so does having no responses. A row that repeats the
 header, as joining two exports leaves, stops it too. That's one in which every cell, in the columns that aren't
@@ -46,7 +46,7 @@ Each tile is judged by its *residual*, which is (count − expected) ÷ √expec
 - A blue tile has more responses than expected, and an orange one has fewer. These are the *surprises*. The
   shade is light from a residual of 2 either way, and dark from 4.
 - A gray tile has about as many as expected.
-- A white tile expects fewer than 5 responses, which is too few to judge.
+- A white tile expects too few responses to judge. That's under 5, unless `--min-expected` says otherwise.
 - A ring marks a combination that nobody gave. It takes the color of a surprise if it is one.
 
 The heading above the plot says what the expected counts assume, and names the strongest surprise. It may also
